@@ -1,0 +1,19 @@
+# Notes
+
+## Open questions about the spec
+- **Is a "slowdown" more cycles, or a larger share of the run?** We compare cycles. A share grows
+  when some other function gets faster, and that would blame a function that hasn't changed.
+- **Is a difference that equals its margin a slowdown?** The spec only rules out smaller ones, and
+  marks those that "exceed the noise". We leave a tie unmarked.
+- **How sure is a margin?** The spec gives no level. A margin here is three standard deviations, so
+  at least 99 figures in 100 are within theirs.
+
+## Rules that must always hold
+1. The functions' own sample counts add up to the samples taken.
+2. A recursive function counts only once per sample in its total.
+3. A difference smaller than the stated margin is never called a slowdown, and one that exceeds it
+   is always marked.
+4. Periodic work can't hide: every cycle is as likely to be sampled as any other.
+5. A sample is charged to the calls that were really running in its cycle, and being sampled
+   doesn't change what a program does.
+6. The margins are honest: a function's true time is within its margin at least 99 times in 100.
