@@ -1,0 +1,104 @@
+import ./assembler
+
+// In these tests, semicolons separate a program's lines.
+fn assembled(lines: Str) -> Program { assembler.assemble(lines.replace(";", "\n")) }
+
+// Returns the answer of a main with this body, and its cycles apart from the final ret.
+fn run(body: Str) -> (Int, Int) {
+  program = assembled("fn main;{body};ret")
+  var machine = Machine(program)
+  machine.run_to(max_cycles)
+  (machine.answer(), machine.clock - 2)
+}
+
+fn calculate(mnemonic: Str, left: Int, right: Int) -> Int {
+  run("set r1, {left};{mnemonic} r0, r1, {right}").0
+}
+
+test "each instruction's result and cost" {
+  expect run("set r0, -5") == (-5, 1)
+  expect run("set r15, 7;set r0, r15") == (7, 2)
+  for (mnemonic, answer, cycles) in [
+    ("add", 17, 1),
+    ("sub", 11, 1),
+    ("mul", 42, 3),
+    ("div", 4, 20),
+    ("rem", 2, 20),
+    ("and", 2, 1),
+    ("or", 15, 1),
+    ("xor", 13, 1),
+    ("shl", 112, 1),
+    ("shr", 1, 1),
+  ] {
+    expect run("set r1, 14;{mnemonic} r0, r1, 3") == (answer, 1 + cycles)
+  }
+
+  expect run("set r1, 9;store r1, r1, 1;load r0, r2, 10") == (9, 9)
+  expect run("push 1;push 2;pop r0") == (2, 6)
+  expect run("jump end;set r0, 1;end:") == (0, 1)
+  expect run("call f;ret;fn f;set r0, 3") == (3, 6)
+  expect run("work 0;set r1, 40;work r1") == (0, 41)
+}
+
+test "branches compare signed numbers" {
+  (left, right) = (each(-1, 0, 1), each(-1, 0, 1))
+  for (mnemonic, is_taken) in [
+    ("jeq", left == right),
+    ("jne", left != right),
+    ("jlt", left < right),
+    ("jge", left >= right),
+  ] {
+    expect run("set r1, {left};{mnemonic} r1, {right}, end;set r0, 1;end:")
+      == if is_taken { (0, 2) } else { (1, 3) }
+  }
+}
+
+test "arithmetic wraps, and division rounds toward zero" {
+  (lowest, highest) = (Int.min_value(), Int.max_value())
+  expect calculate("add", highest, 1) == lowest and calculate("sub", lowest, 1) == highest
+  expect calculate("mul", highest, 2) == -2
+  expect calculate("div", lowest, -1) == lowest and calculate("rem", lowest, -1) == 0
+  expect calculate("div", -7, 2) == -3 and calculate("rem", -7, 2) == -1
+  expect calculate("shl", 1, 65) == 2 and calculate("shr", -1, 63) == 1
+}
+
+test "a fault gives its cause and its line" {
+  expect run("work 1;div r0, r0, 0") fails Fault { cause: :division_by_zero, line_number: 3 }
+  expect run("rem r0, r0, r0") fails Fault { cause: :division_by_zero, line_number: 2 }
+  expect run("load r0, r0, -1") fails Fault { cause: :bad_address, .. }
+  expect run("store r0, r0, {memory_words}") fails Fault { cause: :bad_address, .. }
+  expect run("call main") fails Fault { cause: :too_many_calls, .. }
+  expect run("top:;push 1;jump top") fails Fault { cause: :too_many_pushes, .. }
+  expect run("pop r0") fails Fault { cause: :nothing_to_pop, .. }
+  expect run("work {Int.min_value()}") fails Fault { cause: :negative_work, .. }
+  expect run("work {Int.max_value()}") fails Fault { cause: :out_of_cycles, .. }
+}
+
+test "the last word of memory and the last cycle can be used" {
+  expect run("set r1, 8;store r1, r2, {memory_words - 1};load r0, r2, {memory_words - 1}").0 == 8
+  expect run("work {max_cycles - 2}").1 == max_cycles - 2
+  expect run("work {max_cycles - 1}") fails Fault { cause: :out_of_cycles, .. }
+}
+
+test "a pause in each cycle shows the calls in progress" {
+  program = assembled("fn main;call f;call f;ret;fn f;work 2;ret")
+  var machine = Machine(program), depths = "", kept = ""
+  for cycle in 0..16 {
+    machine.run_to(cycle)
+    depths.add_int(machine.stack.size)
+    kept.add_int(machine.kept_depth)
+  }
+
+  expect depths == "1112222111222211"
+  expect kept == "1111222111122211"
+  machine.run_to(16)
+  expect machine.has_ended() and machine.clock == 16
+}
+
+test "a call that ended between two pauses isn't kept, even if the stack looks the same" {
+  program = assembled("fn main;call f;call f;ret;fn f;work 2;ret")
+  var machine = Machine(program)
+  machine.run_to(4)
+  machine.run_to(11)
+  expect machine.stack == [0, 1] and machine.kept_depth == 1
+}
