@@ -1,0 +1,60 @@
+const names: List<Text> = ["a", "b", "c"]
+
+fn tree_of(stacks: [List<FunctionId>]) -> CallTree {
+  var recorder = Recorder()
+  for stack in stacks { recorder.record(stack, 0) }
+  recorder.tree(names)
+}
+
+test "common callers are shared, and the busiest callee comes first" {
+  expect tree_of([[0, 1], [0, 2, 1], [0], [0, 2, 1], [0, 1, 1], [0, 2]]).nodes == [
+    Node { function: 0, depth: 0, own: 1 },
+    Node { function: 2, depth: 1, own: 1 },
+    Node { function: 1, depth: 2, own: 2 },
+    Node { function: 1, depth: 1, own: 1 },
+    Node { function: 1, depth: 2, own: 1 },
+  ]
+}
+
+// With only three functions, generated stacks often recurse and share callers.
+type Function = u32 where it < 3
+type Step = call(Function) | back | sample
+
+test "the tree agrees with a plain list of every sampled stack" (steps: List<Step>) {
+  var recorder = Recorder(), sampled = List<List<FunctionId>>()
+  var stack = List<FunctionId>(), kept_depth: Size = 0
+  for step in steps {
+    match step {
+      :call(function) => stack.push(function)
+      :back => {
+        _ = stack.pop()
+        kept_depth = min(kept_depth, stack.size)
+      }
+      :sample => if not stack.is_empty() {
+        recorder.record(stack, kept_depth)
+        sampled.push(stack)
+        kept_depth = stack.size
+      }
+    }
+  }
+
+  tree = recorder.tree(names)
+  expect tree.samples == sampled.size
+  for id in 0..3 {
+    expect tree.own_samples()[id] == sampled.count(calls => calls.last() == u32(id))
+    expect tree.total_samples()[id] == sampled.count(calls => calls.has(u32(id)))
+  }
+
+  // There's one node for each different chain of callers, and it has that stack's samples.
+  var chains = Set<List<FunctionId>>(), path = List<FunctionId>()
+  for calls in sampled {
+    for size in 1..=calls.size { chains.add(copy calls[..size]) }
+  }
+
+  expect tree.nodes.size == chains.size
+  for node in tree.nodes {
+    path.truncate(node.depth)
+    path.push(node.function)
+    expect chains.has(path) and node.own == sampled.count(calls => calls == path)
+  }
+}
