@@ -1,0 +1,26 @@
+// Runs a program under the sampler, and holds what was found.
+import ./call_tree { CallTree }
+import ./machine { Cycles, Machine }
+import ./program { Program }
+import ./recorder { Recorder }
+import ./schedule { Interval, Schedule }
+
+pub data Profile {
+  interval: Interval,
+  seed: Int,
+  answer: Int,     // what the program left in r0
+  cycles: Cycles,  // of the whole run, counted exactly
+  tree: CallTree,
+} where cycles > 0 and tree.samples <= cycles, "the run has too few cycles"
+
+pub fn measure(program: Program, interval: Interval, seed: Int) -> Profile {
+  var machine = Machine(program), schedule = Schedule(interval, seed), recorder = Recorder()
+  loop {
+    machine.run_to(schedule.next_cycle())
+    if machine.has_ended() { break }
+    recorder.record(machine.stack, machine.kept_depth)
+  }
+
+  tree = recorder.tree(program.names)
+  Profile { interval, seed, answer: machine.answer(), cycles: machine.clock, tree }
+}

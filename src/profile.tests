@@ -1,0 +1,96 @@
+import ./assembler { assemble }
+
+type Function = Int where 0 <= it < 3
+type Work = Int where 0 <= it <= 9
+type Action = work(Work) | call(Function)
+type Body = List<Action> where it.size <= 4
+type SmallInterval = Int where 1 <= it <= 20
+
+// Any function may call any other, or itself. r1 is how many levels deeper the calls may go.
+fn program_text(bodies: [Body; 3]) -> Text {
+  var text = ""
+  for id, body in bodies {
+    text.add("fn f{id}\n jeq r1, 0, end\n sub r1, r1, 1\n")
+    for action in body {
+      text.add(match action {
+        :work(cycles) => " work {cycles}\n"
+        :call(callee) => " call f{callee}\n"
+      })
+    }
+
+    text.add(" add r1, r1, 1\nend:\n add r0, r0, 1\n ret\n")
+  }
+
+  text + "fn main\n set r1, 3\n call f0\n ret\n"
+}
+
+// A plain account of that program's run, from the costs in README.md: the stack in every cycle.
+type Trace { stacks: List<List<Int>> = [], calls: Int = 0 }
+
+fn Trace.spend(edit self, stack: List<Int>, cycles: Int) {
+  for _ in 0..cycles { @stacks.push(stack) }
+}
+
+fn Trace.follow(edit self, bodies: [Body; 3], callers: List<Int>, id: Function) {
+  @spend(callers, 3)
+  @calls += 1
+  stack = callers + [id]
+  @spend(stack, 1)
+  if callers.size <= 3 {
+    @spend(stack, 1)
+    for action in bodies[id] {
+      match action {
+        :work(cycles) => @spend(stack, cycles)
+        :call(callee) => @follow(bodies, stack, callee)
+      }
+    }
+
+    @spend(stack, 1)
+  }
+
+  @spend(stack, 1 + 2)
+}
+
+test "each sample is the stack of its cycle, and sampling doesn't change the run" (
+  bodies: [Body; 3],
+  interval: SmallInterval,
+  seed: Int,
+) {
+  main_id = 3
+  var plain = Trace {}
+  plain.spend([main_id], 1)
+  plain.follow(bodies, [main_id], 0)
+  plain.spend([main_id], 2)
+
+  var schedule = Schedule(interval, seed), sampled = List<List<Int>>()
+  loop {
+    sampled.push(plain.stacks.get(schedule.next_cycle()) else break)
+  }
+
+  found = measure(assemble(program_text(bodies)), interval, seed)
+  expect found.cycles == plain.stacks.size and found.answer == plain.calls
+  expect found.tree.samples == sampled.size
+  for id in 0..=main_id {
+    expect found.tree.own_samples()[id] == sampled.count(stack => stack.last() == id)
+    expect found.tree.total_samples()[id] == sampled.count(stack => stack.has(id))
+  }
+}
+
+// tick takes 10 cycles in each 100. A sampler with a fixed wait would always see it, or never.
+test "periodic work shows its true share, even if its period matches the interval" {
+  program = assemble("""
+    fn main
+    frame:
+      work 85
+      call tick
+      add r1, r1, 1
+      jlt r1, 20000, frame
+      ret
+    fn tick
+      work 8
+      ret
+    """)
+  tree = measure(program, each(50, 100, 200), each(1..4)).tree
+  share = F64(tree.own_samples()[1]) / F64(tree.samples)
+  expect 0.09 < share < 0.11
+}

@@ -1,0 +1,39 @@
+test "an interval of 1 samples every cycle" (seed: Int) {
+  var schedule = Schedule(1, seed)
+  for cycle in 0..50 { expect schedule.next_cycle() == cycle }
+}
+
+test "no cycle is sampled twice" (interval: Interval, seed: Int) {
+  var schedule = Schedule(interval, seed)
+  first = schedule.next_cycle()
+  expect 0 <= first < schedule.next_cycle()
+}
+
+// Each count should be 2,000, with a standard deviation of 40.
+test "from the first cycle on, each is as likely to be sampled as any other" {
+  var hits = [0; 20]
+  for seed in 0..10_000 {
+    var schedule = Schedule(5, seed)
+    loop {
+      edit count = hits.get(schedule.next_cycle()) else break
+      count += 1
+    }
+  }
+
+  for count in hits { expect 1840 <= count <= 2160 }
+}
+
+// A fifth of the 50,000 waits should be one cycle, and 0.8 times as many for each cycle more.
+test "a sample doesn't change the chances of the cycles after it" {
+  var schedule = Schedule(5, 1), waits = Map<Int, Int>(), previous = -1
+  for _ in 0..50_000 {
+    cycle = schedule.next_cycle()
+    waits.increment(cycle - previous)
+    previous = cycle
+  }
+
+  for wait in 1..=20 {
+    expected = 10_000.0 * F64(0.8).powi(wait - 1)
+    expect (F64(waits.get(wait) else 0) - expected).abs() < 4.0 * expected.sqrt()
+  }
+}
