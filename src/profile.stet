@@ -1,5 +1,6 @@
 // Runs a program under the sampler, and holds what was found.
 import ./call_tree { CallTree }
+import ./estimate { Estimate, estimate }
 import ./machine { Cycles, Machine }
 import ./program { Program }
 import ./recorder { Recorder }
@@ -23,4 +24,25 @@ pub fn measure(program: Program, interval: Interval, seed: Int) -> Profile {
 
   tree = recorder.tree(program.names)
   Profile { interval, seed, answer: machine.answer(), cycles: machine.clock, tree }
+}
+
+pub fn Profile.estimate(self, hits: Int) -> Estimate { estimate(hits, @tree.samples, @cycles) }
+
+// One function's samples.
+pub data Counts { name: Str, own: Int, total: Int }
+
+// Returns the counts of every function in the program, with the most samples of its own first.
+pub fn Profile.functions(self) -> List<Counts> {
+  claim result.sum(function => function.own) == @tree.samples
+
+  (own, total) = (@tree.own_samples(), @tree.total_samples())
+  var functions = List<Counts>()
+  for id, name in @tree.names {
+    invariant functions.sum(function => function.own) == own[..id].sum()
+
+    functions.push(Counts { name, own: own[id], total: total[id] })
+  }
+
+  functions.sort_by(function => (-function.own, -function.total))
+  functions
 }
