@@ -1,4 +1,5 @@
 // The sampled stacks, as a tree that shares common callers, and each function's counts in it.
+import json { Json }
 import ./program { FunctionId }
 
 // One chain of calls from main. `depth` is its number of callers, and `own` counts the samples
@@ -10,8 +11,12 @@ pub type CallTree {
   pub readonly names: List<Text>,
   pub readonly nodes: List<Node>,
   pub readonly samples: Size,
-} where is_outline(nodes, names.size), "a node has no caller or no name"
+}
+  where is_outline(nodes, names.size), "a node has no caller or no name",
+    Set.of(names).size == names.size, "two functions have the same name"
   claim @nodes.sum(node => node.own) == @samples, "the nodes don't add up to the samples"
+
+pub CallTree is Json
 
 pub fn is_outline(nodes: [Node], function_count: Size) -> Bool {
   every i in 0..nodes.size {

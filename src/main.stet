@@ -1,6 +1,7 @@
 // The command line, and all of the program's input and output.
 import cli
 import io
+import json
 import system
 import ./assembler
 import ./profile { Profile }
@@ -10,10 +11,12 @@ import ./schedule { Interval }
 // Samples a program for an invented machine at random moments, and reports where its cycles go.
 type Command =
   | run(program: cli.File, RunOptions)  // run a program and print its profile
+  | report(profile: cli.File)           // print a saved profile
 
 data RunOptions {
   interval: Interval = 1000,  // the average number of cycles between samples
   seed: Int?,                 // take the same samples as an earlier run
+  save: cli.File?,            // also write the profile to this file
 }
 
 Command is cli.Cli
@@ -41,6 +44,38 @@ fn measure_file(file: cli.File, options: RunOptions) -> Profile {
   }
 }
 
+fn run(file: cli.File, options: RunOptions) {
+  if options.save is some(out) { refuse_same_file(file.path(), out.path()) }
+  measured = measure_file(file, options)
+
+  // The profile is saved first, since a reader that goes away ends the tool as it prints.
+  if options.save is some(out) { save(out.path(), measured) }
+  print(report.functions(measured))
+}
+
+fn refuse_same_file(program: Path, out: Path) {
+  is_same = io.is_same_file(program, out) catch e {
+    fail Failure { trouble: :bad_input, message: "{e}" }
+  }
+
+  if is_same {
+    fail Failure { trouble: :bad_input, message: "--save would overwrite the program" }
+  }
+}
+
+fn save(out: Path, measured: Profile) {
+  io.save_or_print(out, add => add(json.encode(measured) + "\n")) catch e {
+    fail Failure { trouble: :lost_output, message: "the profile wasn't saved: {e}" }
+  }
+}
+
+fn load(file: cli.File) -> Profile {
+  saved = io.read(file.path()) catch e { fail Failure { trouble: :bad_input, message: "{e}" } }
+  json.decode_saved<Profile>(saved) catch e {
+    fail Failure { trouble: :bad_input, message: "{file.text()} isn't a saved profile: {e}" }
+  }
+}
+
 fn print(text: Str) {
   io.with_stdout(add => add(text)) catch e {
     fail Failure { trouble: :lost_output, message: "the output is incomplete: {e}" }
@@ -49,7 +84,8 @@ fn print(text: Str) {
 
 fn perform(command: Command) {
   match command {
-    :run(file, options) => print(report.functions(measure_file(file, options)))
+    :run(file, options) => run(file, options)
+    :report(file) => print(report.functions(load(file)))
   }
 }
 

@@ -1,5 +1,5 @@
 // These tests run the real main on a simulated machine.
-import server/scenarios { CommandResult, run_command, start_command, write_file }
+import server/scenarios { CommandResult, read_file, run_command, start_command, write_file }
 
 // main takes 6 cycles of its own. countdown takes 17 in each of two levels, and 3 in the last.
 const recursive = """
@@ -87,5 +87,70 @@ test "a reader that goes away ends the tool with 141" with scenarios {
     process = start_command("run in.asm")
     process.close_output()
     expect process.wait_for_exit(1m) == 141
+  })
+}
+
+const saved_recursive = `{"interval":1,"seed":5,"answer":0,"cycles":43,"tree":{`
+  + `"names":["main","countdown","unused"],"nodes":[`
+  + `{"function":0,"depth":0,"own":6},{"function":1,"depth":1,"own":17},`
+  + `{"function":1,"depth":2,"own":17},{"function":1,"depth":3,"own":3}],"samples":43}}`
+
+test "a saved profile gives the same report" with scenarios {
+  with_tool(() => {
+    measured = run_command("run in.asm -i 1 --seed 5 --save out.json")
+    expect read_file("out.json") == "{saved_recursive}\n"
+    expect measured.exit_code == 0 and run_command("report out.json") == measured
+  })
+}
+
+test "a profile that contradicts itself is refused" with scenarios {
+  with_tool(() => {
+    for (good, bad, reason) in [
+      (`"samples":43`, `"samples":42`, "the nodes don't add up to the samples"),
+      (`"depth":3`, `"depth":4`, "a node has no caller or no name"),
+      (`"function":0`, `"function":3`, "a node has no caller or no name"),
+      (`"unused"`, `"main"`, "two functions have the same name"),
+      (`"cycles":43`, `"cycles":42`, "the run has too few cycles"),
+      (`"own":3`, `"own":-3`, "tree.nodes[3].own"),
+    ] {
+      write_file("bad", saved_recursive.replace(good, bad))
+      outcome = run_command("report bad")
+      expect outcome.exit_code == 2 and outcome.stdout == ""
+      expect outcome.stderr.starts_with("jitter: bad isn't a saved profile: ")
+      expect outcome.stderr.contains(reason)
+    }
+  })
+}
+
+test "a damaged profile is reported or refused, without a panic" (position: u16, byte: u8) {
+  var saved = copy saved_recursive.bytes
+  saved[Int(position) % saved.size] = byte
+  loaded = json.decode_saved<Profile>(saved) catch _ { return }
+  _ = report.functions(loaded)
+}
+
+test "saving never overwrites the program, and a fault keeps the old profile" with scenarios {
+  with_tool(() => {
+    expect run_command("run in.asm --save ./in.asm")
+      == refused(2, "--save would overwrite the program")
+    expect read_file("in.asm") == recursive
+
+    write_file("out.json", saved_recursive)
+    write_file("bad", "fn main\npop r0\nret")
+    expect run_command("run bad --save out.json") == refused(1, "bad:2: the value stack is empty")
+    expect read_file("out.json") == saved_recursive
+  })
+}
+
+test "a profile that can't be saved exits with 3" with scenarios {
+  with_tool(() => expect run_command("run in.asm --save no/folder").exit_code == 3)
+}
+
+test "whatever fails, the saved profile is the old one or the new one" with scenarios {
+  with_tool(() => {
+    write_file("out.json", saved_recursive)
+    scenarios.check_all_or_nothing("run in.asm -i 2 --seed 1 --save out.json", reads: [
+      "report out.json",
+    ])
   })
 }

@@ -1,4 +1,5 @@
 // Runs a program under the sampler, and holds what was found.
+import json { Json }
 import ./call_tree { CallTree }
 import ./estimate { Estimate, estimate }
 import ./machine { Cycles, Machine }
@@ -13,6 +14,8 @@ pub data Profile {
   cycles: Cycles,  // of the whole run, counted exactly
   tree: CallTree,
 } where cycles > 0 and tree.samples <= cycles, "the run has too few cycles"
+
+pub Profile is Json { is_saved = true }
 
 pub fn measure(program: Program, interval: Interval, seed: Int) -> Profile {
   var machine = Machine(program), schedule = Schedule(interval, seed), recorder = Recorder()
