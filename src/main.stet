@@ -10,8 +10,9 @@ import ./schedule { Interval }
 
 // Samples a program for an invented machine at random moments, and reports where its cycles go.
 type Command =
-  | run(program: cli.File, RunOptions)  // run a program and print its profile
-  | report(profile: cli.File)           // print a saved profile
+  | run(program: cli.File, RunOptions)          // run a program and print its profile
+  | report(profile: cli.File)                   // print a saved profile
+  | compare(before: cli.File, after: cli.File)  // mark the differences between two saved profiles
 
 data RunOptions {
   interval: Interval = 1000,  // the average number of cycles between samples
@@ -86,6 +87,7 @@ fn perform(command: Command) {
   match command {
     :run(file, options) => run(file, options)
     :report(file) => print(report.functions(load(file)))
+    :compare(before, after) => print(report.differences(load(before), load(after)))
   }
 }
 

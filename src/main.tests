@@ -154,3 +154,28 @@ test "whatever fails, the saved profile is the old one or the new one" with scen
     ])
   })
 }
+
+test "a comparison marks what changed" with scenarios {
+  with_tool(() => {
+    write_file("before.json", saved_recursive)
+    write_file("slow.asm", recursive.replace("work 10", "work 510\n  set r0, 9"))
+    expect run_command("run slow.asm -i 1 --seed 6 --save after.json").exit_code == 0
+    expect run_command("compare before.json after.json") == printed("""
+      before: 43 cycles, 43 samples, answer 0 (--interval 1 --seed 5)
+      after:  1,045 cycles, 1,045 samples, answer 9 (--interval 1 --seed 6)
+      The two runs gave different answers.
+
+      cycles     before  after  change  margin
+      whole run      43  1,045  +1,002      ±0  SLOWER
+
+      own cycles  before  after  change  margin
+      countdown       37  1,039  +1,002      ±0  SLOWER
+      main             6      6       0      ±0
+
+      total cycles  before  after  change  margin
+      countdown         37  1,039  +1,002      ±0  SLOWER
+      main              43  1,045  +1,002      ±0  SLOWER
+      """)
+    expect run_command("compare before.json x") == refused(2, "\"x\": no such file or folder")
+  })
+}

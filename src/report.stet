@@ -1,5 +1,6 @@
 // Lays out what was measured as text.
 import unicode { Align }
+import ./comparison { Difference }
 import ./profile { Profile }
 
 // Says what was run, and how to take the same samples again.
@@ -8,9 +9,10 @@ fn summary(run: Profile) -> Text {
     + ", answer {run.answer} (--interval {run.interval} --seed {run.seed})"
 }
 
-// The first column is aligned left, and the others right.
+// The first row has the headings. Those after the first are of numbers, which are aligned right.
 fn format_table(rows: [List<Text>]) -> Text {
-  alignments = List.filled_by(rows[0].size, i => if i == 0 { Align.left } else { Align.right })
+  columns = rows[0].size
+  alignments = List.filled_by(columns, i => if i == 0 { Align.left } else { Align.right })
   unicode.format_table(rows, alignments)
 }
 
@@ -46,5 +48,44 @@ pub fn functions(run: Profile) -> Text {
     text.add("at 0 ±{run.estimate(0).margin.with_commas()} cycles each.\n")
   }
 
+  text
+}
+
+fn difference_cells(name: Str, difference: Difference) -> List<Text> {
+  sign = if difference.change() > 0 { "+" } else { "" }
+  var cells: List<Text> = [
+    name,
+    difference.before.cycles.with_commas(),
+    difference.after.cycles.with_commas(),
+    "{sign}{difference.change().with_commas()}",
+    "±{difference.margin().with_commas()}",
+  ]
+  match difference.verdict() {
+    :slower => cells.push("SLOWER")
+    :faster => cells.push("faster")
+    :noise => {}
+  }
+
+  cells
+}
+
+// The largest changes come first.
+fn difference_table(title: Str, differences: [(Text, Difference)]) -> Text {
+  var rows: List<List<Text>> = [[title, "before", "after", "change", "margin"]]
+  for (name, difference) in differences.sorted_by(((_, each)) => -each.change().abs()) {
+    rows.push(difference_cells(name, difference))
+  }
+
+  format_table(rows)
+}
+
+pub fn differences(before: Profile, after: Profile) -> Text {
+  var text = "before: {summary(before)}\nafter:  {summary(after)}\n"
+  if before.answer != after.answer { text.add("The two runs gave different answers.\n") }
+  text.add("\n{difference_table("cycles", [("whole run", comparison.whole_run(before, after))])}")
+
+  rows = comparison.functions(before, after)
+  text.add("\n{difference_table("own cycles", rows.map(row => (row.name, row.own)))}")
+  text.add("\n{difference_table("total cycles", rows.map(row => (row.name, row.total)))}")
   text
 }

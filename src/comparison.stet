@@ -1,0 +1,75 @@
+// Compares two runs, function by function, and decides which differences are more than noise.
+import ./estimate { Estimate }
+import ./profile { Profile }
+
+pub type Verdict = slower | faster | noise
+
+pub data Difference { before: Estimate, after: Estimate }
+
+pub fn Difference.change(self) -> Int { @after.cycles - @before.cycles }
+
+// The margins are added, and not combined as a root of squares, since two runs with the same seed
+// sample the same cycles, and their errors can then pull in opposite directions.
+pub fn Difference.margin(self) -> Int { @before.margin + @after.margin }
+
+pub fn Difference.verdict(self) -> Verdict {
+  claim (result == :slower) == (@change() > @margin())
+  claim (result == :faster) == (-@change() > @margin())
+
+  if @change() > @margin() { :slower } else if @change() < -@margin() { :faster } else { :noise }
+}
+
+spec fn is_within(truth: Int, estimate: Estimate) -> Bool {
+  estimate.cycles - estimate.margin <= truth <= estimate.cycles + estimate.margin
+}
+
+// Nobody is sent after a slowdown that didn't happen, or credited with a gain that didn't, as long
+// as each run's true time is within its own margin.
+pub proof fn verdicts_are_true(difference: Difference, true_before: Int, true_after: Int) {
+  require is_within(true_before, difference.before), is_within(true_after, difference.after)
+  claim if difference.verdict() == :slower { true_after > true_before }
+  claim if difference.verdict() == :faster { true_after < true_before }
+}
+
+// The machine counts a run's cycles, so these have no error.
+pub fn whole_run(before: Profile, after: Profile) -> Difference {
+  Difference {
+    before: Estimate { cycles: before.cycles, margin: 0 },
+    after: Estimate { cycles: after.cycles, margin: 0 },
+  }
+}
+
+pub data Row { name: Text, own: Difference, total: Difference }
+
+// Returns a row for each function that was sampled in either run. Functions are matched by name.
+pub fn functions(before: Profile, after: Profile) -> List<Row> {
+  (earlier, later) = (times_by_name(before), times_by_name(after))
+  var rows = List<Row>()
+  for name in Set.of(earlier.keys() + later.keys()) {
+    (was, now) = (earlier.get(name) else absent, later.get(name) else absent)
+    if not was.is_sampled and not now.is_sampled { continue }
+    rows.push(Row {
+      name,
+      own: Difference { before: was.own, after: now.own },
+      total: Difference { before: was.total, after: now.total },
+    })
+  }
+
+  rows
+}
+
+type Times { own: Estimate, total: Estimate, is_sampled: Bool }
+
+// A function that isn't in a program certainly took no time, unlike one that wasn't sampled.
+const no_time = Estimate { cycles: 0, margin: 0 }
+const absent = Times { own: no_time, total: no_time, is_sampled: false }
+
+fn times_by_name(run: Profile) -> Map<Text, Times> {
+  var times = Map<Text, Times>()
+  for function in run.functions() {
+    (own, total) = (run.estimate(function.own), run.estimate(function.total))
+    times[function.name] = Times { own, total, is_sampled: function.total > 0 }
+  }
+
+  times
+}
