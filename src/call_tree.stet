@@ -83,6 +83,20 @@ pub fn CallTree.own_samples(self) -> List<Int> {
   counts
 }
 
+// Returns, for each node, its own samples and those of all the nodes below it.
+pub fn CallTree.subtree_samples(self) -> List<Int> {
+  var counts = List.filled(@nodes.size, 0)
+
+  // For each depth, the samples of the subtrees whose caller hasn't been reached yet.
+  var waiting = List.filled(@nodes.size + 1, 0)
+  for at, node in reverse @nodes {
+    counts[at] = node.own + replace(edit waiting[node.depth + 1], 0)
+    waiting[node.depth] += counts[at]
+  }
+
+  counts
+}
+
 // Returns, for each function, the samples in which it or anything that it called was running. It
 // takes one pass over the nodes, however deep the recursion is.
 pub fn CallTree.total_samples(self) -> List<Int> {

@@ -8,6 +8,7 @@ test "a caller's total includes its callees" {
   tree = tree_of([(0, 0, 1), (1, 1, 10), (2, 2, 100), (2, 1, 1000)])
   expect tree.own_samples() == [1, 10, 1100]
   expect tree.total_samples() == [1111, 110, 1100]
+  expect tree.subtree_samples() == [1111, 110, 100, 1000]
 }
 
 test "direct and mutual recursion count once in a total" {

@@ -11,13 +11,18 @@ import ./schedule { Interval }
 // Samples a program for an invented machine at random moments, and reports where its cycles go.
 type Command =
   | run(program: cli.File, RunOptions)          // run a program and print its profile
-  | report(profile: cli.File)                   // print a saved profile
+  | report(profile: cli.File, ReportOptions)    // print a saved profile
   | compare(before: cli.File, after: cli.File)  // mark the differences between two saved profiles
 
 data RunOptions {
   interval: Interval = 1000,  // the average number of cycles between samples
   seed: Int?,                 // take the same samples as an earlier run
   save: cli.File?,            // also write the profile to this file
+  tree: Bool,                 // also print the call tree
+}
+
+data ReportOptions {
+  tree: Bool,  // also print the call tree
 }
 
 Command is cli.Cli
@@ -51,7 +56,7 @@ fn run(file: cli.File, options: RunOptions) {
 
   // The profile is saved first, since a reader that goes away ends the tool as it prints.
   if options.save is some(out) { save(out.path(), measured) }
-  print(report.functions(measured))
+  print(report.single_run(measured, options.tree))
 }
 
 fn refuse_same_file(program: Path, out: Path) {
@@ -86,7 +91,7 @@ fn print(text: Str) {
 fn perform(command: Command) {
   match command {
     :run(file, options) => run(file, options)
-    :report(file) => print(report.functions(load(file)))
+    :report(file, options) => print(report.single_run(load(file), options.tree))
     :compare(before, after) => print(report.differences(load(before), load(after)))
   }
 }

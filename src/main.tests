@@ -126,7 +126,7 @@ test "a damaged profile is reported or refused, without a panic" (position: u16,
   var saved = copy saved_recursive.bytes
   saved[Int(position) % saved.size] = byte
   loaded = json.decode_saved<Profile>(saved) catch _ { return }
-  _ = report.functions(loaded)
+  _ = report.single_run(loaded, with_tree: true)
 }
 
 test "saving never overwrites the program, and a fault keeps the old profile" with scenarios {
@@ -177,5 +177,33 @@ test "a comparison marks what changed" with scenarios {
       main              43  1,045  +1,002      ±0  SLOWER
       """)
     expect run_command("compare before.json x") == refused(2, "\"x\": no such file or folder")
+  })
+}
+
+test "--tree adds the chains of calls" with scenarios {
+  with_tool(() => {
+    measured = run_command("run in.asm -i 1 --save out.json --tree")
+    expect measured.stdout == run_command("report out.json").stdout + """
+
+      call tree          own  cycles  margin  samples   total  cycles  margin  samples
+      main             14.0%       6      ±0        6  100.0%      43      ±0       43
+        countdown      39.5%      17      ±0       17   86.0%      37      ±0       37
+          countdown    39.5%      17      ±0       17   46.5%      20      ±0       20
+            countdown   7.0%       3      ±0        3    7.0%       3      ±0        3
+
+      """
+    expect run_command("report out.json --tree") == measured
+  })
+}
+
+// The run takes 519 cycles, so only the last level's 3 are under 1%.
+test "a deep tree numbers its levels, and leaves out the smallest chains" with scenarios {
+  with_tool(() => {
+    write_file("deep.asm", recursive.replace("set r1, 2", "set r1, 30"))
+    tree = run_command("run deep.asm -i 1 --tree").stdout
+    indent = " ".repeat(32)
+    expect tree.contains("\n{indent}countdown ") and tree.contains("\n{indent}[17] countdown ")
+    expect tree.contains("[30]") and not tree.contains("[31]")
+    expect tree.ends_with("\nNot shown: 1 chain of calls under 1%.\n")
   })
 }

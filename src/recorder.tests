@@ -52,9 +52,11 @@ test "the tree agrees with a plain list of every sampled stack" (steps: List<Ste
   }
 
   expect tree.nodes.size == chains.size
-  for node in tree.nodes {
+  for at, node in tree.nodes {
     path.truncate(node.depth)
     path.push(node.function)
     expect chains.has(path) and node.own == sampled.count(calls => calls == path)
+    expect tree.subtree_samples()[at]
+      == sampled.count(calls => calls.first_items(path.size) == path)
   }
 }

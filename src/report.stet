@@ -24,28 +24,66 @@ fn time_cells(run: Profile, hits: Int) -> List<Text> {
   [share, time.cycles.with_commas(), "±{time.margin.with_commas()}", hits.with_commas()]
 }
 
-pub fn functions(run: Profile) -> Text {
+pub fn single_run(run: Profile, with_tree: Bool) -> Text {
   if run.tree.samples == 0 {
     return "{summary(run)}\n\nThe run ended before its first sample. Try a smaller --interval.\n"
   }
 
-  var rows: List<List<Text>> = [
-    ["function", "own", "cycles", "margin", "samples", "total", "cycles", "margin", "samples"],
-  ]
+  text = "{summary(run)}\n\n{function_table(run)}"
+  if with_tree { "{text}\n{tree_table(run)}" } else { text }
+}
+
+fn headings(title: Str) -> List<Text> {
+  [title, "own", "cycles", "margin", "samples", "total", "cycles", "margin", "samples"]
+}
+
+fn time_row(run: Profile, label: Str, own: Int, total: Int) -> List<Text> {
+  cells: List<Text> = [label]
+  cells + time_cells(run, own) + time_cells(run, total)
+}
+
+fn function_table(run: Profile) -> Text {
+  var rows: List<List<Text>> = [headings("function")]
   var unseen = 0
   for function in run.functions() {
     if function.total == 0 {
       unseen += 1
     } else {
-      name: List<Text> = [function.name]
-      rows.push(name + time_cells(run, function.own) + time_cells(run, function.total))
+      rows.push(time_row(run, function.name, function.own, function.total))
     }
   }
 
-  var text = "{summary(run)}\n\n{format_table(rows)}"
+  var text = format_table(rows)
   if unseen > 0 {
     text.add("\nNever sampled: {unseen.with_noun("function", "functions")}, ")
     text.add("at 0 ±{run.estimate(0).margin.with_commas()} cycles each.\n")
+  }
+
+  text
+}
+
+// Deeper calls show their depth as a number, or a deep recursion would print gigabytes of spaces.
+const max_indent = 16
+
+// Shows the chains of calls that have at least 1% of the samples.
+fn tree_table(run: Profile) -> Text {
+  totals = run.tree.subtree_samples()
+  var rows: List<List<Text>> = [headings("call tree")]
+  var hidden = 0
+  for at, node in run.tree.nodes {
+    if 100 * totals[at] < run.tree.samples {
+      hidden += 1
+      continue
+    }
+
+    indent = "  ".repeat(min(node.depth, max_indent))
+    depth = if node.depth > max_indent { "[{node.depth}] " } else { "" }
+    rows.push(time_row(run, "{indent}{depth}{run.tree.names[node.function]}", node.own, totals[at]))
+  }
+
+  var text = format_table(rows)
+  if hidden > 0 {
+    text.add("\nNot shown: {hidden.with_noun("chain", "chains")} of calls under 1%.\n")
   }
 
   text
