@@ -207,3 +207,21 @@ test "a deep tree numbers its levels, and leaves out the smallest chains" with s
     expect tree.ends_with("\nNot shown: 1 chain of calls under 1%.\n")
   })
 }
+
+const primes: [u8] = embed "../examples/primes.asm"
+const tuned: [u8] = embed "../examples/tuned.asm"
+
+// There are 669 primes below 5,000, and the 24th Fibonacci number is 46,368.
+test "the examples give one answer, and only is_prime's own time changes" with scenarios {
+  with_tool(() => {
+    write_file("primes.asm", primes)
+    write_file("tuned.asm", tuned)
+    expect run_command("run primes.asm --seed 1 --save a.json").stdout.contains("answer 47037 ")
+    expect run_command("run tuned.asm --seed 2 --save b.json").stdout.contains("answer 47037 ")
+
+    compared = run_command("compare a.json b.json").stdout
+    own = compared.cut_text("own cycles").1?.cut_text("total cycles").0 else panic("no own table")
+    expect not compared.contains("SLOWER") and own.count("faster") == 1
+    expect own.lines()[1].starts_with("is_prime ") and own.lines()[1].ends_with(" faster")
+  })
+}
