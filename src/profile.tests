@@ -94,3 +94,39 @@ test "periodic work shows its true share, even if its period matches the interva
   share = F64(tree.own_samples()[1]) / F64(tree.samples)
   expect 0.09 < share < 0.11
 }
+
+// A round takes 100 cycles, like the interval, and nest recurses three levels deep in each.
+test "over many runs, at least 99 figures in 100 are within their margins of the truth" {
+  program = assemble("""
+    fn main
+    round:
+      set r2, 3
+      call nest
+      work 28
+      add r1, r1, 1
+      jlt r1, 500, round
+      ret
+    fn nest
+      jeq r2, 0, end
+      sub r2, r2, 1
+      call tiny
+      work 9
+      call nest
+    end:
+      ret
+    fn tiny
+      ret
+    """)
+  truths = [500 * 34 + 2, 500 * 60, 500 * 6]
+  var misses = [0; 3]
+  for seed in 0..1000 {
+    found = measure(program, 100, seed)
+    expect found.cycles == 500 * 100 + 2
+    for id, hits in found.tree.own_samples() {
+      time = found.estimate(hits)
+      if (time.cycles - truths[id]).abs() > time.margin { misses[id] += 1 }
+    }
+  }
+
+  for count in misses { expect count <= 10 }
+}
