@@ -17,3 +17,16 @@
 5. A sample is charged to the calls that were really running in its cycle, and being sampled
    doesn't change what a program does.
 6. The margins are honest: a function's true time is within its margin at least 99 times in 100.
+
+## Other rules that a user would notice
+- Without `--seed`, each run gets a new seed, which its report shows.
+- A program that faults gives no profile, and one that never ends runs until it's interrupted.
+- `--save` replaces its file whole or not at all, and refuses to overwrite the program.
+- A report lists the functions with the most own time first, and only counts those never sampled.
+- `--tree` lists the busiest callees first, leaves out chains with under 1% of the samples, and
+  numbers the levels below the 16th instead of indenting them.
+- A comparison matches functions by name, and lists the largest changes first. One that's missing
+  from a program took exactly 0 cycles there.
+- The whole run's cycles are counted exactly, so any change in them is marked.
+- Runs with different intervals or answers can be compared. Different answers are pointed out.
+- `compare` exits with 0 whether or not anything got slower.
