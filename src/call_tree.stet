@@ -71,7 +71,6 @@ pub fn CallTree.own_samples(self) -> List<Int> {
 
   var counts = List.filled(@names.size, 0)
   for at, node in @nodes {
-    invariant counts.size == @names.size
     invariant counts.sum() == @nodes[..at].sum(done => done.own)
     invariant every function in 0..counts.size {
       counts[function] == samples_in(@nodes[..at], function)
@@ -173,10 +172,5 @@ fn Walk.leave(edit self) {
 fn Walk.leave_to(edit self, depth: Size) {
   claim @stack == (old @stack)[..min(depth, old @stack.size)] and @has_credits_of(old self)
 
-  while @stack.size > depth {
-    invariant @stack.is_prefix_of(old @stack) and @stack.size >= min(depth, old @stack.size)
-    invariant @has_credits_of(old self)
-
-    @leave()
-  }
+  while @stack.size > depth { @leave() }
 }

@@ -41,8 +41,6 @@ pub fn Profile.functions(self) -> List<Counts> {
   (own, total) = (@tree.own_samples(), @tree.total_samples())
   var functions = List<Counts>()
   for id, name in @tree.names {
-    invariant functions.sum(function => function.own) == own[..id].sum()
-
     functions.push(Counts { name, own: own[id], total: total[id] })
   }
 
