@@ -31,6 +31,19 @@ pub proof fn verdicts_are_true(difference: Difference, true_before: Int, true_af
   claim if difference.verdict() == :faster { true_after < true_before }
 }
 
+// The margin isn't so wide that it hides a change. A difference is only noise if one true time
+// would fit both runs.
+pub proof fn noise_could_be_no_change(difference: Difference) {
+  require difference.verdict() == :noise
+  claim any truth: Int {
+    is_within(truth, difference.before) and is_within(truth, difference.after)
+  }
+
+  (before, after) = (difference.before, difference.after)
+  lowest = max(before.cycles - before.margin, after.cycles - after.margin)
+  prove is_within(lowest, before) and is_within(lowest, after)
+}
+
 // The machine counts a run's cycles, so these have no error.
 pub fn whole_run(before: Profile, after: Profile) -> Difference {
   Difference {
