@@ -74,10 +74,44 @@ test "a fault gives its cause and its line" {
   expect run("work {Int.max_value()}") fails Fault { cause: :out_of_cycles, .. }
 }
 
-test "the last word of memory and the last cycle can be used" {
-  expect run("set r1, 8;store r1, r2, {memory_words - 1};load r0, r2, {memory_words - 1}").0 == 8
-  expect run("work {max_cycles - 2}").1 == max_cycles - 2
-  expect run("work {max_cycles - 1}") fails Fault { cause: :out_of_cycles, .. }
+// The limits are written out as README.md gives them, so that a change to a constant is noticed.
+test "the last word of memory can be used, and the next can't" {
+  expect run("set r1, 8;store r1, r2, 1048575;load r0, r2, 1048575").0 == 8
+  expect run("store r0, r0, 1048576") fails Fault { cause: :bad_address, line_number: 2 }
+  expect run("load r0, r0, 1048576") fails Fault { cause: :bad_address, line_number: 2 }
+  expect run("store r0, r0, -1") fails Fault { cause: :bad_address, line_number: 2 }
+}
+
+test "a run may take 10^15 cycles, and no more" {
+  expect run("work {1_000_000_000_000_000 - 2}").1 == 1_000_000_000_000_000 - 2
+  expect run("work {1_000_000_000_000_000 - 1}") fails Fault {
+    cause: :out_of_cycles,
+    line_number: 3,
+  }
+}
+
+// Recurses until this many calls are in progress, counting main, and returns how many there were.
+fn nest_calls(count: Int) -> Int {
+  run("set r0, 1;call f;ret;fn f;add r0, r0, 1;jeq r0, {count}, end;call f;end:").0
+}
+
+test "100,000 calls may be in progress, and no more" {
+  expect nest_calls(100_000) == 100_000
+  expect nest_calls(100_001) fails Fault { cause: :too_many_calls, line_number: 8 }
+}
+
+// Pushes the numbers from 1 to this one, and returns the top of the stack.
+fn push_values(count: Int) -> Int {
+  run("top:;add r1, r1, 1;push r1;jlt r1, {count}, top;pop r0").0
+}
+
+test "1,048,576 values may be pushed, and no more" {
+  expect push_values(1_048_576) == 1_048_576
+  expect push_values(1_048_577) fails Fault { cause: :too_many_pushes, line_number: 4 }
+}
+
+test "-1 is already negative work" {
+  expect run("work -1") fails Fault { cause: :negative_work, line_number: 2 }
 }
 
 test "a pause in each cycle shows the calls in progress" {
