@@ -1,3 +1,4 @@
+import ./call_tree { CallTree, Node }
 import ./estimate { Estimate }
 
 fn number_in(cell: Str) -> Int {
@@ -15,4 +16,90 @@ test "a printed mark follows from the numbers that are printed beside it" (
   (change, margin) = (number_in(cells[3]), number_in(cells[4]))
   expect change == number_in(cells[2]) - number_in(cells[1]) and margin == numbers[1] + numbers[3]
   expect cells.has("SLOWER") == (change > margin) and cells.has("faster") == (-change > margin)
+}
+
+// Makes a run of a million cycles from each node's function, depth and own samples.
+fn run_of(rows: [(u32, u32, Size)]) -> Profile {
+  nodes = rows.map(((function, depth, own)) => Node { function, depth, own })
+  tree = CallTree(["main", "a", "b", "c", "d"], nodes, nodes.sum(node => node.own))
+  Profile { interval: 1000, seed: 1, answer: 0, cycles: 1_000_000, tree }
+}
+
+// estimate.tests works out the margins for 0, 500 and 1,000 of 1,000 samples by hand.
+test "in a sampled run every figure has its margin, even for functions that were never seen" {
+  expect single_run(run_of([(0, 0, 0), (2, 1, 0), (1, 2, 500), (1, 1, 500)]), with_tree: true)
+    == """
+      1,000,000 cycles, 1,000 samples, answer 0 (--interval 1000 --seed 1)
+
+      function     own     cycles  margin  samples   total     cycles   margin  samples
+      a         100.0%  1,000,000  ±9,411    1,000  100.0%  1,000,000   ±9,411    1,000
+      main        0.0%          0  ±9,411        0  100.0%  1,000,000   ±9,411    1,000
+      b           0.0%          0  ±9,411        0   50.0%    500,000  ±47,699      500
+
+      Never sampled: 2 functions, at 0 ±9,411 cycles each.
+
+      call tree    own   cycles   margin  samples   total     cycles   margin  samples
+      main        0.0%        0   ±9,411        0  100.0%  1,000,000   ±9,411    1,000
+        b         0.0%        0   ±9,411        0   50.0%    500,000  ±47,699      500
+          a      50.0%  500,000  ±47,699      500   50.0%    500,000  ±47,699      500
+        a        50.0%  500,000  ±47,699      500   50.0%    500,000  ±47,699      500
+
+      """
+}
+
+// The first word of each row below a table's headings.
+fn labels(text: Str) -> List<Text> {
+  rows = text.cut_text("\n\n").0.lines()
+  rows[1..].map(row => "{row.words().first() else ""}")
+}
+
+test "a function with a single sample is listed, and equal own times go by their totals" {
+  text = function_table(run_of([(0, 0, 0), (4, 1, 0), (2, 2, 998), (3, 2, 1), (1, 1, 1)]))
+  expect labels(text) == ["b", "a", "c", "main", "d"] and not text.contains("Never sampled")
+}
+
+test "the tree shows a chain with exactly 1% of the samples, counting its callees" {
+  text = tree_table(run_of([(0, 0, 9701), (1, 1, 100), (2, 1, 1), (3, 2, 99), (4, 1, 99)]))
+  expect labels(text) == ["main", "a", "b"]
+  expect text.ends_with("\n\nNot shown: 2 chains of calls under 1%.\n")
+}
+
+test "1% of the samples isn't rounded down" {
+  expect labels(tree_table(run_of([(0, 0, 98), (1, 1, 2), (2, 1, 1)]))) == ["main", "a"]
+}
+
+// main and b are never sampled in their own code, c is seen in neither run, and d only afterward.
+test "a comparison of sampled runs adds their margins, and lists the largest changes first" {
+  before = run_of([(0, 0, 0), (1, 1, 500), (2, 1, 0), (1, 2, 500)])
+  after = Profile { ..run_of([(0, 0, 0), (1, 1, 500), (4, 1, 500)]), seed: 2 }
+  expect differences(before, after) == """
+    before: 1,000,000 cycles, 1,000 samples, answer 0 (--interval 1000 --seed 1)
+    after:  1,000,000 cycles, 1,000 samples, answer 0 (--interval 1000 --seed 2)
+
+    cycles        before      after  change  margin
+    whole run  1,000,000  1,000,000       0      ±0
+
+    own cycles     before    after    change   margin
+    a           1,000,000  500,000  -500,000  ±57,110  faster
+    d                   0  500,000  +500,000  ±57,110  SLOWER
+    main                0        0         0  ±18,822
+    b                   0        0         0  ±18,822
+
+    total cycles     before      after    change   margin
+    a             1,000,000    500,000  -500,000  ±57,110  faster
+    b               500,000          0  -500,000  ±57,110  faster
+    d                     0    500,000  +500,000  ±57,110  SLOWER
+    main          1,000,000  1,000,000         0  ±18,822
+
+    """
+}
+
+test "changes are listed by size, whichever their direction" {
+  exact = Estimate { cycles: 100, margin: 0 }
+  changes: List<(Text, Int)> = [("small", 99), ("down", 50), ("up", 190), ("middle", 120)]
+  rows = changes.map(((name, cycles)) => {
+    (name, Difference { before: exact, after: Estimate { cycles, margin: 0 } })
+  })
+
+  expect labels(difference_table("cycles", rows)) == ["up", "down", "middle", "small"]
 }
