@@ -15,7 +15,8 @@ pub type Schedule {
 }
 
 pub fn Schedule.new(interval: Interval, seed: Int) -> Schedule {
-  Schedule { rng: random.new(seed), log_miss_chance: (1.0 - 1.0 / F64(interval)).ln() }
+  // For a long interval, subtracting the chance from 1 first would round most of it away.
+  Schedule { rng: random.new(seed), log_miss_chance: (-1.0 / F64(interval)).log1p() }
 }
 
 // Returns the next cycle to sample. The number that it skips has a geometric distribution, which

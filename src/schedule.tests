@@ -37,3 +37,15 @@ test "a sample doesn't change the chances of the cycles after it" {
     expect (F64(waits.get(wait) else 0) - expected).abs() < 4.0 * expected.sqrt()
   }
 }
+
+// The mean of 100,000 waits has a standard deviation of about 0.3%.
+test "the average wait is the interval, however long that is" {
+  interval = each(2, 1000, 1_000_000_000, 947_000_000_000_000, 1_000_000_000_000_000)
+  var total = 0.0
+  for seed in 0..100_000 {
+    var schedule = Schedule(interval, seed)
+    total += F64(schedule.next_cycle() + 1)
+  }
+
+  expect 0.99 < total / 100_000.0 / F64(interval) < 1.01
+}
