@@ -43,14 +43,14 @@ spec fn calls_of(stack: [FunctionId], function: Int) -> Int {
 }
 
 // The samples that have this function anywhere on their stack, no matter how many times.
-spec fn samples_with(nodes: [Node], function: Int) -> Int {
+pub spec fn samples_with(nodes: [Node], function: Int) -> Int {
   last = nodes.last() else return 0
   samples_with(nodes[..nodes.size - 1], function)
     + if calls_of(last_stack(nodes), function) > 0 { last.own } else { 0 }
 }
 
 // The samples that have this function at the top of their stack.
-spec fn samples_in(nodes: [Node], function: Int) -> Int {
+pub spec fn samples_in(nodes: [Node], function: Int) -> Int {
   nodes.sum(node => if node.function == function { node.own } else { 0 })
 }
 
