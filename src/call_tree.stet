@@ -82,13 +82,32 @@ pub fn CallTree.own_samples(self) -> List<Int> {
   counts
 }
 
+// The samples of the first nodes, up to one that's no deeper than this.
+spec fn samples_below(nodes: [Node], depth: Int) -> Int {
+  first = nodes.first() else return 0
+  if first.depth > depth { first.own + samples_below(nodes[1..], depth) } else { 0 }
+}
+
 // Returns, for each node, its own samples and those of all the nodes below it.
 pub fn CallTree.subtree_samples(self) -> List<Int> {
+  claim result.size == @nodes.size
+  claim every at, node in @nodes {
+    result[at] == node.own + samples_below(@nodes[at + 1..], node.depth)
+  }
+
   var counts = List.filled(@nodes.size, 0)
 
   // For each depth, the samples of the subtrees whose caller hasn't been reached yet.
   var waiting = List.filled(@nodes.size + 1, 0)
   for at, node in reverse @nodes {
+    invariant every i in at..@nodes.size {
+      counts[i] == @nodes[i].own + samples_below(@nodes[i + 1..], @nodes[i].depth)
+    }
+
+    invariant every depth in 0..waiting.size {
+      waiting[depth] == samples_below(@nodes[at..], depth - 1) - samples_below(@nodes[at..], depth)
+    }
+
     counts[at] = node.own + replace(edit waiting[node.depth + 1], 0)
     waiting[node.depth] += counts[at]
   }
