@@ -2,6 +2,9 @@
 import json { Json }
 import ./program { FunctionId }
 
+// The calls in progress, with the outermost first.
+pub type Stack = List<FunctionId>
+
 // One chain of calls from main. `depth` is its number of callers, and `own` counts the samples
 // whose whole stack it was.
 pub data Node { function: FunctionId, depth: u32, own: Size }

@@ -58,12 +58,15 @@ pub fn Machine.answer(self) -> Int { @registers[0] }
 // callee's.
 pub fn Machine.run_to(edit self, cycle: Int) {
   require cycle >= @clock, not @has_ended()
+  claim @kept_depth <= @stack.size and @stack[..@kept_depth].is_prefix_of(old @stack)
 
   code = @program.code[..]
   stop = min(cycle, max_cycles)
   var address = Int(@address), cycles_left = stop - @clock
   @kept_depth = @stack.size
   loop {
+    invariant @kept_depth <= @stack.size and @stack[..@kept_depth].is_prefix_of(old @stack)
+
     instruction = code[address]
     value = @registers[instruction.source] +% instruction.constant
     cost = if instruction.op is :work { value } else { Int(instruction.op.cycles) }

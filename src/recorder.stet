@@ -1,5 +1,5 @@
 // Collects sampled stacks while a program runs, and then lays them out as a CallTree.
-import ./call_tree { CallTree, Node }
+import ./call_tree { CallTree, Node, Stack }
 import ./program { FunctionId }
 
 // A position in `Recorder.chains`.
@@ -19,13 +19,42 @@ pub type Recorder {
   // The chain for each depth of the latest sample's stack.
   path: List<ChainId> = [],
   pub readonly samples: Size = 0,
+
+  // The stack that each chain stands for, and the stack of each sample so far.
+  stacks: ProofOnly<List<Stack>> = proof_only([[]]),
+  pub readonly sampled: ProofOnly<List<Stack>> = proof_only([]),
 }
-  claim @chains.size > 0 and @chains[1..].sum(chain => chain.own) == @samples
-  claim every id in @path { id != root }
-  claim every _, id in @ids { id != root }
+  claim are_stacks_of(@chains, @stacks)
+  claim @chains[1..].sum(chain => chain.own) == @samples and @samples == @sampled.size
+
+  // Each sample is counted on the chain for its stack, and no other chain has that stack.
+  claim every id, chain in @chains { chain.own == @sampled.count_of(@stacks[id]) }
+  claim every stack in @sampled { not stack.is_empty() and @stacks.has(stack) }
+  claim @stacks.all_distinct(stack => stack)
+
+  // `ids` and `path` lead to the right chains.
+  claim every id in 1..@chains.size { @ids.get((@chains[id].caller, @chains[id].function)) == id }
+  claim every key, id in @ids {
+    root < id < @chains.size and key == (@chains[id].caller, @chains[id].function)
+  }
+  claim every depth, id in @path { id < @stacks.size and @stacks[id].size == depth + 1 }
+  claim every depth, id in @path { @stacks[id] == @latest_stack()[..depth + 1] }
+
+spec fn are_stacks_of(chains: [Chain], stacks: [Stack]) -> Bool {
+  chains.size > 0
+    and stacks.size == chains.size
+    and stacks[root].is_empty()
+    and every id in 1..chains.size {
+      chains[id].caller < id and stacks[id] == stacks[chains[id].caller] + [chains[id].function]
+    }
+}
+
+pub spec fn Recorder.latest_stack(self) -> [FunctionId] {
+  @stacks.get(@path.last() else root) else []
+}
 
 pub fn Recorder.new() -> Recorder {
-  claim result.samples == 0
+  claim result.samples == 0 and result.sampled.is_empty() and result.latest_stack().is_empty()
 
   Recorder {}
 }
@@ -34,20 +63,40 @@ pub fn Recorder.new() -> Recorder {
 // They aren't looked at again, so a sample deep in a recursion costs no more than a shallow one.
 pub fn Recorder.record(edit self, stack: [FunctionId], kept_depth: Size) {
   require not stack.is_empty(), kept_depth <= stack.size
+  proved require @latest_stack().first_items(kept_depth).is_prefix_of(stack)
   claim @samples == old @samples + 1
+  claim @sampled == old @sampled + [stack] and @latest_stack() == stack
 
   @path.truncate(kept_depth)
-  for function in stack[@path.size..] { @path.push(@chain_for(@path.last() else root, function)) }
+  for depth in @path.size..stack.size {
+    invariant @path.size == depth and @latest_stack() == stack[..depth]
+
+    @path.push(@chain_for(@path.last() else root, stack[depth]))
+  }
 
   @chains[@path[stack.size - 1]].own += 1
   @samples += 1
+  @sampled = proof_only(@sampled + [stack])
 }
 
 fn Recorder.chain_for(edit self, caller: ChainId, function: FunctionId) -> ChainId {
-  claim @samples == old @samples and result != root
+  proved require caller < @chains.size
+  claim @samples == old @samples and @sampled == old @sampled and @path == old @path
+  claim (old @stacks).is_prefix_of(@stacks)
+  claim result < @stacks.size and @stacks[result] == @stacks[caller] + [function]
 
   id = @ids.get_or_insert((caller, function), u32(@chains.size))
-  if id == @chains.size { @chains.push(Chain { caller, function }) }
+  if id == @chains.size {
+    spec stack = @stacks[caller] + [function]
+    prove every other in 1..@chains.size { @stacks[other] != stack } by {
+      prove if @stacks[other] == stack { @stacks[@chains[other].caller] == stack[..stack.size - 1] }
+    }
+
+    prove not @sampled.has(stack)
+    @chains.push(Chain { caller, function })
+    @stacks = proof_only(@stacks + [stack])
+  }
+
   id
 }
 
