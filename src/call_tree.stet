@@ -30,15 +30,32 @@ pub fn is_outline(nodes: [Node], function_count: Size) -> Bool {
 
 pub fn CallTree.new(take names: List<Text>, take nodes: List<Node>, samples: Size) -> CallTree {
   proved require nodes.sum(node => node.own) == samples
+  claim result.names == names and result.nodes == nodes
 
   CallTree { names, nodes, samples }
 }
 
 // The stack that the last of these nodes stands for.
-spec fn last_stack(nodes: [Node]) -> [FunctionId] {
+pub spec fn last_stack(nodes: [Node]) -> [FunctionId] {
   last = nodes.last() else return []
   callers = last_stack(nodes[..nodes.size - 1])
   callers[..min(Int(last.depth), callers.size)] + [last.function]
+}
+
+pub spec fn stack_at(nodes: [Node], at: Int) -> [FunctionId] {
+  last_stack(nodes.first_items(max(at + 1, 0)))
+}
+
+// Whether each of these samples is counted on the node for its stack, and nothing else is counted.
+// No two nodes have the same stack, so common callers are shared.
+pub spec fn is_tree_of(nodes: [Node], sampled: [Stack]) -> Bool {
+  every at, node in nodes { node.own == sampled.count_of(stack_at(nodes, at)) }
+    and every stack in sampled {
+      any at in 0..nodes.size { stack_at(nodes, at) == stack }
+    }
+    and every at in 0..nodes.size {
+      every earlier in 0..at { stack_at(nodes, earlier) != stack_at(nodes, at) }
+    }
 }
 
 spec fn calls_of(stack: [FunctionId], function: Int) -> Int {
@@ -103,10 +120,6 @@ pub fn CallTree.subtree_samples(self) -> List<Int> {
   // For each depth, the samples of the subtrees whose caller hasn't been reached yet.
   var waiting = List.filled(@nodes.size + 1, 0)
   for at, node in reverse @nodes {
-    invariant every i in at..@nodes.size {
-      counts[i] == @nodes[i].own + samples_below(@nodes[i + 1..], @nodes[i].depth)
-    }
-
     invariant every depth in 0..waiting.size {
       waiting[depth] == samples_below(@nodes[at..], depth - 1) - samples_below(@nodes[at..], depth)
     }

@@ -1,6 +1,8 @@
 // Collects sampled stacks while a program runs, and then lays them out as a CallTree.
-import ./call_tree { CallTree, Node, Stack }
+import ./call_tree { CallTree, Node, Stack, is_tree_of, last_stack, stack_at }
 import ./program { FunctionId }
+
+part layout, proofs/layout
 
 // A position in `Recorder.chains`.
 type ChainId = u32
@@ -88,11 +90,8 @@ fn Recorder.chain_for(edit self, caller: ChainId, function: FunctionId) -> Chain
   id = @ids.get_or_insert((caller, function), u32(@chains.size))
   if id == @chains.size {
     spec stack = @stacks[caller] + [function]
-    prove every other in 1..@chains.size { @stacks[other] != stack } by {
-      prove if @stacks[other] == stack { @stacks[@chains[other].caller] == stack[..stack.size - 1] }
-    }
+    prove every other in 1..@chains.size { @stacks[other] != stack }
 
-    prove not @sampled.has(stack)
     @chains.push(Chain { caller, function })
     @stacks = proof_only(@stacks + [stack])
   }
@@ -101,47 +100,26 @@ fn Recorder.chain_for(edit self, caller: ChainId, function: FunctionId) -> Chain
 }
 
 pub fn Recorder.tree(self, names: List<Text>) -> CallTree {
-  claim result.samples == @samples
+  claim result.samples == @samples and result.names == names
+  claim is_tree_of(result.nodes, @sampled)
 
-  places = lay_out(@chains)
+  layout = lay_out(@chains, @stacks)
   var nodes = List.filled(@chains.size - 1, Node { function: 0, depth: 0, own: 0 })
   for id in 1..@chains.size {
     invariant nodes.sum(node => node.own) == @chains[1..id].sum(done => done.own)
+    invariant every at, node in nodes {
+      owner = layout.owners[at + 1]
+      if owner < id { is_node_for(node, @chains[owner], @stacks[owner]) } else { node.own == 0 }
+    }
 
-    (chain, place) = (@chains[id], places[id])
-    own = nodes[place.position].own + chain.own
-    nodes[place.position] = Node { function: chain.function, depth: place.stack_size - 1, own }
+    (chain, place) = (@chains[id], layout.places[id])
+    node = Node { function: chain.function, depth: place.stack_size - 1, own: chain.own }
+    nodes[place.position - 1] = node
+  }
+
+  prove every at in 0..nodes.size { stack_at(nodes, at) == @stacks[layout.owners[at + 1]] } by {
+    node_has_its_stack(@chains, @stacks, layout, nodes, at + 1)
   }
 
   CallTree(names, nodes, @samples)
-}
-
-// Where a chain goes in the outline, and where its next callee will.
-type Place { position: u32 = 0, stack_size: u32 = 0, next_callee: u32 = 0 }
-
-// The size and the samples of a chain together with everything below it.
-type Subtree { node_count: u32, samples: Int }
-
-// Finds each chain's place in an outline that has the busiest callees first.
-fn lay_out(chains: [Chain]) -> List<Place> {
-  var subtrees = chains.map(chain => Subtree { node_count: 1, samples: chain.own })
-  for id in reverse 1..chains.size {
-    caller = chains[id].caller
-    subtrees[caller].node_count += subtrees[id].node_count
-    subtrees[caller].samples += subtrees[id].samples
-  }
-
-  // A caller has at least its callee's samples and the sort is stable, so callers still come first.
-  var order = List.filled_by(chains.size - 1, at => u32(at + 1))
-  order.sort_by_int(id => -subtrees[id].samples)
-
-  var places = List.filled(chains.size, Place {})
-  for id in order {
-    edit caller = places[chains[id].caller]
-    (position, stack_size) = (caller.next_callee, caller.stack_size + 1)
-    caller.next_callee += subtrees[id].node_count
-    places[id] = Place { position, stack_size, next_callee: position + 1 }
-  }
-
-  places
 }
