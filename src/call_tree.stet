@@ -2,6 +2,8 @@
 import json { Json }
 import ./program { FunctionId }
 
+part proofs/call_tree
+
 // The calls in progress, with the outermost first.
 pub type Stack = List<FunctionId>
 
@@ -83,6 +85,18 @@ pub proof fn totals_are_possible(nodes: [Node], function: Int) {
   if nodes.size > 0 { totals_are_possible(nodes[..nodes.size - 1], function) }
 }
 
+// A function's counts in the tree are what you'd get by going through the samples one by one, so
+// one that's on a stack many times still counts that sample once.
+pub proof fn counts_match_samples(nodes: [Node], sampled: [Stack], function: FunctionId) {
+  require is_tree_of(nodes, sampled)
+  claim samples_in(nodes, function) == sampled.count(stack => stack.last() == function)
+  claim samples_with(nodes, function) == sampled.count(stack => stack.has(function))
+
+  counts_by_stack(nodes, function)
+  nodes_count(nodes, sampled, stack => stack.last() == function)
+  nodes_count(nodes, sampled, stack => stack.has(function))
+}
+
 // Returns, for each function, the samples in which its own code was running.
 pub fn CallTree.own_samples(self) -> List<Int> {
   claim result.size == @names.size
@@ -106,6 +120,21 @@ pub fn CallTree.own_samples(self) -> List<Int> {
 spec fn samples_below(nodes: [Node], depth: Int) -> Int {
   first = nodes.first() else return 0
   if first.depth > depth { first.own + samples_below(nodes[1..], depth) } else { 0 }
+}
+
+// A node's total is the samples whose stacks begin with its chain of calls.
+pub proof fn subtrees_match_samples(
+  nodes: [Node],
+  function_count: Size,
+  sampled: [Stack],
+  at: Int,
+) {
+  require is_outline(nodes, function_count), is_tree_of(nodes, sampled), 0 <= at < nodes.size
+  claim nodes[at].own + samples_below(nodes[at + 1..], nodes[at].depth)
+    == sampled.count(stack => stack_at(nodes, at).is_prefix_of(stack))
+
+  subtree_by_stack(nodes, function_count, sampled, at, nodes.size)
+  nodes_count(nodes, sampled, stack => stack_at(nodes, at).is_prefix_of(stack))
 }
 
 // Returns, for each node, its own samples and those of all the nodes below it.
