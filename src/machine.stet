@@ -1,5 +1,6 @@
 // The invented machine. It can be paused in any cycle, even in the middle of an instruction, so a
 // sample lands on the instruction that was running and never on the one after it.
+import ./plain_machine { State }
 import ./program { FunctionId, Program, register_count }
 
 pub const max_cycles = 1_000_000_000_000_000
@@ -22,7 +23,7 @@ pub table Cause    | message: Str {
 pub data Fault { cause: Cause, line_number: Int }
 
 pub type Machine {
-  program: read Program,
+  pub readonly program: read Program,
   registers: [Int; register_count + 1] = [0; register_count + 1],
   memory: List<Int>,
   pushed: List<Int> = [],
@@ -38,8 +39,26 @@ pub type Machine {
   // How many of the outer calls stayed in progress all through the latest `run_to`.
   pub readonly kept_depth: Size = 0,
 }
+  claim @return_addresses.size == max(@stack.size - 1, 0)
+
+pub spec fn Machine.state(self) -> State { @state_at(@address, @clock) }
+
+// `run_to` keeps the address and the clock in locals.
+spec fn Machine.state_at(self, address: Int, clock: Int) -> State {
+  State {
+    registers: @registers[..],
+    memory: @memory,
+    pushed: @pushed,
+    return_addresses: @return_addresses.map(each => Int(each)),
+    stack: @stack,
+    address,
+    clock,
+  }
+}
 
 pub fn Machine.new(program: Program) -> Machine {
+  claim result.program == program and result.state() == plain_machine.start(program)
+
   Machine {
     program,
     memory: List.filled(memory_words, 0),
@@ -58,6 +77,15 @@ pub fn Machine.answer(self) -> Int { @registers[0] }
 // callee's.
 pub fn Machine.run_to(edit self, cycle: Int) {
   require cycle >= @clock, not @has_ended()
+  spec plain = (old self).state().run_to(old @program, min(cycle, plain_machine.cycle_limit))
+  spec cause = plain.fault_by(cycle)
+
+  // It does just what the plain machine does.
+  claim @program == old @program
+  claim if succeeds { @state() == plain and cause is none }
+  claim if fails fault { fault.cause == cause }
+
+  // The calls that it says were kept are still the same.
   claim @kept_depth <= @stack.size and @stack[..@kept_depth].is_prefix_of(old @stack)
 
   code = @program.code[..]
@@ -65,6 +93,8 @@ pub fn Machine.run_to(edit self, cycle: Int) {
   var address = Int(@address), cycles_left = stop - @clock
   @kept_depth = @stack.size
   loop {
+    invariant @stack.size == @return_addresses.size + 1
+    invariant @state_at(address, stop - cycles_left).run_to(@program, stop) == plain
     invariant @kept_depth <= @stack.size and @stack[..@kept_depth].is_prefix_of(old @stack)
 
     instruction = code[address]
@@ -119,6 +149,7 @@ pub fn Machine.run_to(edit self, cycle: Int) {
         _ = @stack.pop()
         @kept_depth = min(@kept_depth, @stack.size)
         next = @return_addresses.pop() else {
+          @address = u32(address)
           @clock = stop - cycles_left + cost
           return
         }

@@ -20,6 +20,8 @@ pub Profile is Json { is_saved = true }
 pub fn measure(program: Program, interval: Interval, seed: Int) -> Profile {
   var machine = Machine(program), schedule = Schedule(interval, seed), recorder = Recorder()
   loop {
+    invariant recorder.latest_stack().is_empty() or recorder.latest_stack() == machine.stack
+
     machine.run_to(schedule.next_cycle())
     if machine.has_ended() { break }
     recorder.record(machine.stack, machine.kept_depth)
