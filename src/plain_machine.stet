@@ -29,7 +29,7 @@ pub spec fn start(program: Program) -> State {
   }
 }
 
-spec fn State.register(self, index: Int) -> Int { @registers.get(index) else 0 }
+pub spec fn State.register(self, index: Int) -> Int { @registers.get(index) else 0 }
 
 spec fn State.value(self, instruction: Instruction) -> Int {
   Int.wrap(@register(instruction.source) + instruction.constant)
@@ -61,6 +61,9 @@ spec fn State.cost(self, instruction: Instruction) -> Int {
 // Runs one instruction. One that faults has no other effect.
 spec fn State.after(self, program: Program, instruction: Instruction) -> State {
   opaque
+
+  require @fault is none
+  claim result.clock == @clock + if result.fault is none { @cost(instruction) } else { 0 }
 
   // Time passes, or else the program moves on, so a run can't stay in one cycle forever.
   claim result.fault is not none
@@ -119,6 +122,7 @@ spec fn State.after(self, program: Program, instruction: Instruction) -> State {
 
 // Runs each instruction that's over before this cycle starts, unless the program ends or faults.
 pub spec fn State.run_to(self, program: Program, cycle: Int) -> State {
+  claim @clock <= result.clock <= max(@clock, cycle)
   decreases (cycle - @clock, program.code.size - @address)
 
   if @stack.is_empty() or @fault is not none { return self }
@@ -148,5 +152,39 @@ pub spec fn State.fault_by(self, cycle: Int) -> Cause? {
     :out_of_cycles
   } else {
     @fault
+  }
+}
+
+// How a run with no pauses ends.
+pub spec fn end_of(program: Program) -> State { start(program).run_to(program, cycle_limit) }
+
+// The calls that are in progress in this cycle of a run with no pauses.
+pub spec fn stack_in(program: Program, cycle: Int) -> [FunctionId] {
+  start(program).run_to(program, cycle).stack
+}
+
+// Some function is running in each cycle that the run is said to take, and in no other.
+pub proof fn every_cycle_has_a_stack(program: Program, cycle: Int) {
+  require end_of(program).fault_by(cycle_limit) is none, 0 <= cycle <= cycle_limit
+  claim stack_in(program, cycle).is_empty() == (cycle >= end_of(program).clock)
+
+  pausing_changes_nothing(start(program), program, cycle, cycle_limit)
+  ends_after_pause(start(program), program, cycle)
+}
+
+proof fn ends_after_pause(state: State, program: Program, pause: Int) {
+  spec end = state.run_to(program, cycle_limit)
+
+  require pause <= cycle_limit, end.stack.is_empty(), end.fault is none
+
+  claim state.run_to(program, pause).stack.is_empty() or end.clock > pause
+
+  decreases (pause - state.clock, program.code.size - state.address)
+
+  if state.stack.is_empty() or state.fault is not none { return }
+  instruction = program.code.get(state.address) else return
+  next = state.after(program, instruction)
+  if state.clock + state.cost(instruction) <= pause and next.fault is none {
+    ends_after_pause(next, program, pause)
   }
 }

@@ -1,8 +1,9 @@
 // Runs a program under the sampler, and holds what was found.
 import json { Json }
-import ./call_tree { CallTree, samples_in, samples_with }
+import ./call_tree { CallTree, is_tree_of, samples_in, samples_with }
 import ./estimate { Estimate, estimate }
 import ./machine { Cycles, Machine }
+import ./plain_machine { cycle_limit, end_of, stack_in, start }
 import ./program { Program }
 import ./recorder { Recorder }
 import ./schedule { Interval, Schedule }
@@ -17,16 +18,54 @@ pub data Profile {
 
 pub Profile is Json { is_saved = true }
 
-pub fn measure(program: Program, interval: Interval, seed: Int) -> Profile {
-  var machine = Machine(program), schedule = Schedule(interval, seed), recorder = Recorder()
-  loop {
-    invariant recorder.latest_stack().is_empty() or recorder.latest_stack() == machine.stack
+// The cycles that the schedule has chosen so far.
+spec fn drawn() -> [Int] { Schedule.next_cycle.calls.map(call => call.result else 0) }
 
-    machine.run_to(schedule.next_cycle())
-    if machine.has_ended() { break }
-    recorder.record(machine.stack, machine.kept_depth)
+pub fn measure(program: Program, interval: Interval, seed: Int) -> Profile {
+  spec unsampled = end_of(program)
+
+  // Being sampled doesn't change a program's answer, its time or its fault.
+  claim if fails fault { unsampled.fault_by(cycle_limit) == fault.cause }
+  claim if succeeds { unsampled.fault_by(cycle_limit) is none }
+  claim if succeeds {
+    result.answer == unsampled.register(0) and result.cycles == unsampled.clock
   }
 
+  // Cycles are drawn until one is past the end, and each that's in the run is one sample.
+  claim if succeeds { drawn().last() is some(last) and last >= result.cycles }
+  claim if succeeds {
+    sampled = drawn().filter(cycle => cycle < result.cycles).map(cycle => stack_in(program, cycle))
+    is_tree_of(result.tree.nodes, sampled) and result.tree.samples == sampled.size
+  }
+
+  claim if succeeds { result.tree.names == program.names }
+  claim if succeeds { result.interval == interval and result.seed == seed }
+
+  var machine = Machine(program), schedule = Schedule(interval, seed), recorder = Recorder()
+  spec var previous = -1
+  loop {
+    invariant recorder.latest_stack().is_empty() or recorder.latest_stack() == machine.stack
+    invariant machine.program == program and not machine.has_ended()
+    invariant -1 <= previous < schedule.first_free_cycle and previous < cycle_limit
+    invariant machine.state()
+      == if previous < 0 { start(program) } else { start(program).run_to(program, previous) }
+    invariant every cycle in drawn() { 0 <= cycle <= previous }
+    invariant recorder.sampled == drawn().map(cycle => stack_in(program, cycle))
+
+    cycle = schedule.next_cycle()
+    spec stop = min(cycle, cycle_limit)
+    proof plain_machine.pausing_changes_nothing(start(program), program, previous, stop)
+    proof plain_machine.pausing_changes_nothing(start(program), program, stop, cycle_limit)
+    machine.run_to(cycle)
+    if machine.has_ended() { break }
+    recorder.record(machine.stack, machine.kept_depth)
+    spec previous = cycle
+  }
+
+  prove machine.state() == unsampled
+  proof if previous >= 0 { plain_machine.every_cycle_has_a_stack(program, previous) }
+  prove previous < machine.clock
+  prove drawn().filter(cycle => cycle < machine.clock) == drawn()[..drawn().size - 1]
   tree = recorder.tree(program.names)
   Profile { interval, seed, answer: machine.answer(), cycles: machine.clock, tree }
 }

@@ -11,7 +11,7 @@ pub type Interval = Int where 1 <= it <= max_cycles
 pub type Schedule {
   rng: random.Rng,
   log_miss_chance: F64,  // the logarithm of the chance that a cycle isn't sampled
-  first_free_cycle: Int = 0,
+  pub readonly first_free_cycle: Int = 0,
 }
 
 pub fn Schedule.new(interval: Interval, seed: Int) -> Schedule {
@@ -22,6 +22,9 @@ pub fn Schedule.new(interval: Interval, seed: Int) -> Schedule {
 // Returns the next cycle to sample. The number that it skips has a geometric distribution, which
 // takes one draw. With an interval of 1, the divisor is infinite and none are skipped.
 pub fn Schedule.next_cycle(edit self) -> Int {
+  // No cycle is chosen twice.
+  claim old @first_free_cycle <= result < @first_free_cycle
+
   skipped = ((1.0 - @rng.float()).ln() / @log_miss_chance).floor().to_int(low: 0)
     else panic("a draw is at least 2^-53, so a wait is at most about 37 intervals")
   cycle = @first_free_cycle + skipped
