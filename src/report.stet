@@ -90,6 +90,17 @@ fn tree_table(run: Profile) -> Text {
 }
 
 fn difference_cells(name: Str, difference: Difference) -> List<Text> {
+  spec change = difference.after.cycles - difference.before.cycles
+  spec margin = difference.before.margin + difference.after.margin
+
+  // The mark follows from the change and the margin that the row states.
+  claim result.size >= 5 and result[0] == name
+  claim result[3] == "{if change > 0 { "+" } else { "" }}{change.with_commas()}"
+  claim result[4] == "±{margin.with_commas()}"
+  claim (result[5..] == ["SLOWER"]) == (change > margin)
+  claim (result[5..] == ["faster"]) == (-change > margin)
+  claim (result.size == 5) == (change.abs() <= margin)
+
   sign = if difference.change() > 0 { "+" } else { "" }
   var cells: List<Text> = [
     name,
