@@ -70,6 +70,27 @@ test "control can't leave a function except by a call or a return" {
   expect mistake_in("fn main;jump a;ret;a:") == "1: 'main' has to end with ret or jump"
 }
 
+// After any other, a function could run on into the next, which would be charged to the first.
+test "of all the instructions, only ret and jump can end a function" {
+  op = each(Op.all)
+  operands = match op.form {
+    :nothing => ""
+    :value | :register => "r1"
+    :assignment => "r1, 2"
+    :three => "r1, r2, 3"
+    :label => "top"
+    :branch => "r1, 2, top"
+    :function => "f"
+  }
+
+  expect mistake_in("fn main;top:;{op.mnemonic} {operands};fn f;ret")
+    == if op.mnemonic is "ret" | "jump" { "none" } else { "1: 'main' has to end with ret or jump" }
+}
+
+test "names may have capitals, digits and underscores, and case matters" {
+  expect assemble("fn AZ_09\nret\nfn az_09\nret\nfn main\nret").names == ["AZ_09", "az_09", "main"]
+}
+
 test "damaged text is assembled or refused, without a panic" (position: u8, inserted: Char) {
   text = "fn main\na:\n add r1, r2, 3\n jlt r1, r2, a # c\n call main\n pop r1\n ret\n"
   at = Int(position) % text.size
