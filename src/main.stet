@@ -51,6 +51,15 @@ fn measure_file(file: cli.File, options: RunOptions) -> Profile {
 }
 
 fn run(file: cli.File, options: RunOptions) {
+  // A profile is only saved to a file that was found not to be the program.
+  claim before io.save_or_print(written, _) {
+    any io.is_same_file(program, out) returned is_same {
+      not is_same and identical(program, file.path()) and identical(written, some(out))
+    }
+  }
+
+  claim never uses files except [files.read, io.save_or_print]
+
   if options.save is some(out) { refuse_same_file(file.path(), out.path()) }
   measured = measure_file(file, options)
 

@@ -52,6 +52,12 @@ test "a run with no samples says so" with scenarios {
   })
 }
 
+test "the interval is 1,000 unless another is given" with scenarios {
+  with_tool(() => {
+    expect run_command("run in.asm --seed 1").stdout.contains("(--interval 1000 --seed 1)")
+  })
+}
+
 test "each run has a new seed, which repeats it" with scenarios {
   with_tool(() => {
     first = run_command("run in.asm -i 3")
@@ -90,6 +96,15 @@ test "a reader that goes away ends the tool with 141" with scenarios {
   })
 }
 
+test "the profile is saved even if the reader goes away" with scenarios {
+  with_tool(() => {
+    process = start_command("run in.asm -i 1 --seed 5 --save out.json")
+    process.close_output()
+    expect process.wait_for_exit(1m) == 141
+    expect read_file("out.json") == "{saved_recursive}\n"
+  })
+}
+
 const saved_recursive = `{"interval":1,"seed":5,"answer":0,"cycles":43,"tree":{`
   + `"names":["main","countdown","unused"],"nodes":[`
   + `{"function":0,"depth":0,"own":6},{"function":1,"depth":1,"own":17},`
@@ -120,6 +135,13 @@ test "a profile that contradicts itself is refused" with scenarios {
       expect outcome.stderr.contains(reason)
     }
   })
+}
+
+test "a profile of no cycles is refused, even with no samples" {
+  empty = `{"interval":1,"seed":5,"answer":0,"cycles":1,`
+    + `"tree":{"names":["main"],"nodes":[],"samples":0}}`
+  expect json.decode_saved<Profile>(empty).cycles == 1
+  expect json.decode_saved<Profile>(empty.replace(`"cycles":1`, `"cycles":0`)) fails _
 }
 
 test "a damaged profile is reported or refused, without a panic" (position: u16, byte: u8) {

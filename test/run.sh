@@ -22,6 +22,19 @@ printf 'fn main\n work 998\n ret\n' > short.asm
 expect_exit 0 run short.asm --interval 1
 expect_line out '^main +100.0% +1,000 +±0 '
 
+# Every write to /dev/full fails, on the systems that have it.
+if [ -w /dev/full ]; then
+  code=0
+  "$PROGRAM" run short.asm > /dev/full 2> err || code=$?
+  test "$code" = 3
+  expect_line err 'the output is incomplete'
+fi
+
+# A link to the program is still the program.
+ln -s short.asm link.json
+expect_exit 2 run short.asm --save link.json
+expect_line short.asm '^fn main$'
+
 printf 'fn main\n call main\n ret\n' > endless.asm
 expect_exit 1 run endless.asm
 expect_line err 'endless.asm:2: the call stack is full'
