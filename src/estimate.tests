@@ -6,6 +6,12 @@ test "margins worked by hand" {
   expect estimate(1000, 1000, 1_000_000) == Estimate { cycles: 1_000_000, margin: 9411 }
 }
 
+// For 25 of 50 samples in 100 cycles, the interval's half is 14.4 cycles, and half a sample is 1.
+// Without the correction for the cycles that were sampled, it would be 19.5.
+test "a margin shrinks when much of the run was sampled" {
+  expect estimate(25, 50, 100) == Estimate { cycles: 50, margin: 16 }
+}
+
 test "sampling every cycle is exact, and sampling none says nothing" {
   expect estimate(7, 10, 10) == Estimate { cycles: 7, margin: 0 }
   expect estimate(0, 0, 10) == Estimate { cycles: 0, margin: 10 }
@@ -51,6 +57,16 @@ test "the margin holds 99 times in 100 in a long run, for rare and common functi
     expect coverage(truth, samples, 1_000_000) >= 0.99
     expect coverage(1_000_000 - truth, samples, 1_000_000) >= 0.99
     truth += 1 + truth / 8
+  }
+}
+
+test "the margin holds 99 times in 100 when much of a long run is sampled" {
+  samples = each(1000, 5000, 9000, 9999)
+  var truth = 1
+  while truth <= 5000 {
+    expect coverage(truth, samples, 10_000) >= 0.99
+    expect coverage(10_000 - truth, samples, 10_000) >= 0.99
+    truth += 1 + truth / 4
   }
 }
 

@@ -22,8 +22,8 @@ pub fn Schedule.new(interval: Interval, seed: Int) -> Schedule {
 // Returns the next cycle to sample. The number that it skips has a geometric distribution, which
 // takes one draw. With an interval of 1, the divisor is infinite and none are skipped.
 pub fn Schedule.next_cycle(edit self) -> Int {
-  // No cycle is chosen twice.
-  claim old @first_free_cycle <= result < @first_free_cycle
+  // No cycle is chosen twice, and the very next one can still be.
+  claim old @first_free_cycle <= result and @first_free_cycle == result + 1
 
   skipped = ((1.0 - @rng.float()).ln() / @log_miss_chance).floor().to_int(low: 0)
     else panic("a draw is at least 2^-53, so a wait is at most about 37 intervals")

@@ -9,6 +9,18 @@ test "no cycle is sampled twice" (interval: Interval, seed: Int) {
   expect 0 <= first < schedule.next_cycle()
 }
 
+test "seeds that differ in any one bit choose different cycles" {
+  var one = Schedule(1_000_000_000, 0), other = Schedule(1_000_000_000, 1 <<% each(0..64))
+  expect one.next_cycle() != other.next_cycle()
+}
+
+// Each count should be 1,000, with a standard deviation of 31.
+test "late in a long run, no phase of a period is favored" {
+  var schedule = Schedule(each(1 << 20, 1_000_000_000), 1), hits = [0; 64]
+  for _ in 0..64_000 { hits[schedule.next_cycle() % 64] += 1 }
+  for count in hits { expect 860 <= count <= 1140 }
+}
+
 // Each count should be 2,000, with a standard deviation of 40.
 test "from the first cycle on, each is as likely to be sampled as any other" {
   var hits = [0; 20]
