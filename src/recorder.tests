@@ -16,6 +16,10 @@ test "common callers are shared, and the busiest callee comes first" {
   ]
 }
 
+test "a callee is busier for its own callees' samples too" {
+  expect tree_of([[0, 1], [0, 1], [0, 2, 0], [0, 2, 1], [0, 2, 2]]).nodes[1].function == 2
+}
+
 // With only three functions, generated stacks often recurse and share callers.
 type Function = u32 where it < 3
 type Step = call(Function) | back | sample

@@ -94,6 +94,16 @@ test "a comparison of sampled runs adds their margins, and lists the largest cha
     """
 }
 
+test "a run with a single sample has a table" {
+  text = single_run(run_of([(0, 0, 1)]), with_tree: false)
+  expect labels(text.cut_text("\n\n").1 else "") == ["main"]
+}
+
+test "different answers are pointed out, whichever is larger" {
+  (run, answer) = (run_of([(0, 0, 1)]), each(-1, 0, 1))
+  expect differences(run, Profile { ..run, answer }).contains("different answers") == (answer != 0)
+}
+
 test "changes are listed by size, whichever their direction" {
   exact = Estimate { cycles: 100, margin: 0 }
   changes: List<(Text, Int)> = [("small", 99), ("down", 50), ("up", 190), ("middle", 120)]
