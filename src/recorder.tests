@@ -64,3 +64,20 @@ test "the tree agrees with a plain list of every sampled stack" (steps: List<Ste
       == sampled.count(calls => calls.first_items(path.size) == path)
   }
 }
+
+test "each node's callees are listed with the busiest first" (samples: [u8; 9]) {
+  var stacks = List<List<FunctionId>>()
+  for at, count in samples {
+    for _ in 0..count { stacks.push([u32(at / 3), u32(at % 3)]) }
+  }
+
+  // For each depth, the total of the latest node that has the current caller.
+  tree = tree_of(stacks)
+  var latest = List<Int>()
+  for at, total in tree.subtree_samples() {
+    depth = tree.nodes[at].depth
+    if latest.get(depth) is some(previous) { expect previous >= total }
+    latest.truncate(depth)
+    latest.push(total)
+  }
+}
