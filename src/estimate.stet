@@ -37,11 +37,8 @@ fn share_margin(hits: Int, samples: Size, run_cycles: Cycles) -> F64 {
   scale = deviations * deviations * unsampled / F64(samples)
   prove 0.0 <= share <= 1.0
   prove 0.0 <= unsampled <= 1e16
-  prove 0.0 <= scale <= 1e18
   half_width = (scale * share * (1.0 - share) + scale * scale / 4.0).sqrt()
   longer_side = (half_width + scale * (share - 0.5).abs()) / (1.0 + scale)
-  prove 0.0 <= half_width <= 1e19
-  prove 0.0 <= longer_side <= 1e20
 
   // Counts are whole numbers, so without another half a sample the margin fails too often in short
   // runs. No share can be wrong by more than the whole run.

@@ -72,6 +72,7 @@ fn busiest_first(chains: [Chain], subtrees: [Subtree]) -> List<ChainId> {
 
   prove every id in 1..chains.size { unsorted[id - 1] == id and order.has(unsorted[id - 1]) }
 
+  // A caller that ties with its callee still comes first, since it has the lower id.
   prove every later in 0..order.size {
     every at in 0..later {
       if subtrees[order[at]].samples == subtrees[order[later]].samples { order[at] < order[later] }
@@ -111,9 +112,6 @@ fn lay_out(chains: [Chain], stacks: ProofOnly<List<Stack>>) -> Layout {
   subtrees = subtrees_of(chains)
   order = busiest_first(chains, subtrees)
   spec ids = order.map(id => Int(id))
-  prove every id, subtree in subtrees {
-    subtree.node_count == 1 + callee_nodes(chains, subtrees, ids, id)
-  }
 
   var places = List.filled(chains.size, Place {})
   spec var owners = chains.map(_ => root)

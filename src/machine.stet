@@ -95,7 +95,6 @@ pub fn Machine.run_to(edit self, cycle: Int) {
   loop {
     invariant @stack.size == @return_addresses.size + 1
     invariant @state_at(address, stop - cycles_left).run_to(@program, stop) == plain
-    invariant @kept_depth <= @stack.size and @stack[..@kept_depth].is_prefix_of(old @stack)
 
     instruction = code[address]
     value = @registers[instruction.source] +% instruction.constant

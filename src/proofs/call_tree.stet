@@ -90,7 +90,8 @@ proof fn callees_follow(
     == (at <= other and are_below(nodes[at + 1..other + 1], nodes[at].depth))
 
   stack_has_depth(nodes, function_count, at)
-  stack_has_depth(nodes, function_count, other)
+
+  // Otherwise a second node with this stack could have callees of its own somewhere else.
   prove other == at or stack_at(nodes, other) != stack_at(nodes, at)
   if other > 0 {
     callees_follow(nodes, function_count, sampled, at, other - 1)
