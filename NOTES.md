@@ -21,6 +21,7 @@
 ## Other rules that a user would notice
 - Without `--seed`, each run gets a new seed, which its report shows.
 - A program that faults gives no profile, and one that never ends runs until it's interrupted.
+- `main` is one of the 100,000 calls that may be in progress.
 - `--save` replaces its file whole or not at all, and refuses to overwrite the program.
 - A report lists the functions with the most own time first, and only counts those never sampled.
 - `--tree` lists the busiest callees first, leaves out chains with under 1% of the samples, and
