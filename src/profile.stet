@@ -32,6 +32,10 @@ pub fn measure(program: Program, interval: Interval, seed: Int) -> Profile {
   }
 
   // Cycles are drawn until one is past the end, and each that's in the run is one sample.
+  claim if succeeds {
+    drawn().all_distinct(cycle => cycle) and drawn().all(cycle => cycle >= 0)
+  }
+
   claim if succeeds { drawn().last() is some(last) and last >= result.cycles }
   claim if succeeds {
     sampled = drawn().filter(cycle => cycle < result.cycles).map(cycle => stack_in(program, cycle))
@@ -49,6 +53,7 @@ pub fn measure(program: Program, interval: Interval, seed: Int) -> Profile {
     invariant -1 <= previous < schedule.first_free_cycle and previous < cycle_limit
     invariant machine.state()
       == if previous < 0 { start(program) } else { start(program).run_to(program, previous) }
+    invariant drawn().all_distinct(cycle => cycle)
     invariant every cycle in drawn() { 0 <= cycle <= previous }
     invariant recorder.sampled == drawn().map(cycle => stack_in(program, cycle))
 
