@@ -126,6 +126,8 @@ fn lay_out(chains: [Chain], stacks: ProofOnly<List<Stack>>) -> Layout {
 
     spec before = places
     spec caller_id = chains[id].caller
+
+    // Callers come first in the order.
     prove is_placed(places, caller_id)
     prove ids[at..] == [Int(id)] + ids[at + 1..]
     prove every other in 0..chains.size {
@@ -134,6 +136,7 @@ fn lay_out(chains: [Chain], stacks: ProofOnly<List<Stack>>) -> Layout {
           + if other == caller_id { subtrees[id].node_count } else { 0 }
     }
 
+    // The caller has just enough room left for its callees that are still to come.
     prove room(places, subtrees, caller_id) >= subtrees[id].node_count
     edit caller = places[chains[id].caller]
     (position, stack_size) = (caller.next_callee, caller.stack_size + 1)
