@@ -80,6 +80,24 @@ test "a program's mistakes and faults exit with 1" with scenarios {
   })
 }
 
+// The program forgets to cut its random number down to size, so it asks for 3 * 10^18 cycles.
+test "work that's too long for any run faults at once, at the default interval" with scenarios {
+  with_tool(() => {
+    write_file(
+      "bad",
+      """
+        fn main
+          set r1, 1
+          mul r1, r1, 6364136223846793005
+          shr r1, r1, 1
+          work r1
+          ret
+        """,
+    )
+    expect run_command("run bad") == refused(1, "bad:5: the cycle counter is full")
+  })
+}
+
 test "a wrong command line or a missing file exits with 2" with scenarios {
   with_tool(() => {
     expect run_command("run x") == refused(2, "\"x\": no such file or folder")
