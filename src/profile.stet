@@ -31,6 +31,10 @@ pub fn measure(program: Program, interval: Interval, seed: Int) -> Profile {
     result.answer == unsampled.register(0) and result.cycles == unsampled.clock
   }
 
+  // Nobody is kept waiting for a fault. Once the instruction that has it begins, sampling goes on
+  // for no longer than a division takes.
+  claim if fails { drawn().count(cycle => cycle >= unsampled.clock + 20) <= 1 }
+
   // Cycles are drawn until one is past the end, and each that's in the run is one sample.
   claim if succeeds {
     drawn().all_distinct(cycle => cycle) and drawn().all(cycle => cycle >= 0)
