@@ -21,6 +21,7 @@
 ## Other rules that a user would notice
 - Without `--seed`, each run gets a new seed, which its report shows.
 - A program that faults gives no profile, and one that never ends runs until it's interrupted.
+- An instruction that would take a run beyond 10^15 cycles faults as it begins, unsampled.
 - `main` is one of the 100,000 calls that may be in progress.
 - `--save` replaces its file whole or not at all, and refuses to overwrite the program.
 - A report lists the functions with the most own time first, and only counts those never sampled.

@@ -74,16 +74,18 @@ pub fn Machine.answer(self) -> Int { @registers[0] }
 
 // Runs until the program ends or is in the given cycle, counting from 0. The instruction that takes
 // that cycle hasn't had any effect yet, so a call's cycles are the caller's, and a return's are the
-// callee's.
+// callee's. One that couldn't end within `max_cycles` faults as it begins.
 pub fn Machine.run_to(edit self, cycle: Int) {
   require cycle >= @clock, not @has_ended()
   spec plain = (old self).state().run_to(old @program, min(cycle, plain_machine.cycle_limit))
-  spec cause = plain.fault_by(cycle)
 
   // It does just what the plain machine does.
   claim @program == old @program
-  claim if succeeds { @state() == plain and cause is none }
-  claim if fails fault { fault.cause == cause }
+  claim if succeeds { @state() == plain }
+  claim if fails fault { fault.cause == plain.fault }
+
+  // It's never paused in a cycle that's beyond the limit.
+  claim if succeeds { @has_ended() or cycle < plain_machine.cycle_limit }
 
   // The calls that it says were kept are still the same.
   claim @kept_depth <= @stack.size and @stack[..@kept_depth].is_prefix_of(old @stack)
@@ -99,7 +101,10 @@ pub fn Machine.run_to(edit self, cycle: Int) {
     instruction = code[address]
     value = @registers[instruction.source] +% instruction.constant
     cost = if instruction.op is :work { value } else { Int(instruction.op.cycles) }
-    if cost > cycles_left { break }
+    if cost > cycles_left {
+      if cost - cycles_left > max_cycles - stop { fail @fault(:out_of_cycles, address) }
+      break
+    }
 
     (first, second) = (instruction.first, @registers[instruction.second])
     var next = address + 1
@@ -160,7 +165,6 @@ pub fn Machine.run_to(edit self, cycle: Int) {
     address = next
   }
 
-  if stop == max_cycles { fail @fault(:out_of_cycles, address) }
   @address = u32(address)
   @clock = stop - cycles_left
 }

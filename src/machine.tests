@@ -90,6 +90,19 @@ test "a run may take 10^15 cycles, and no more" {
   }
 }
 
+test "an instruction that can't end within 10^15 cycles faults in its first cycle" {
+  (spent, excess) = (each(0, 7, 999_999_999_999_990), each(0, 1, 1 << 62))
+  program = assembled("fn main;work {spent};work {1_000_000_000_000_000 - spent + excess};ret")
+  var machine = Machine(program)
+  if spent > 0 { machine.run_to(spent - 1) }
+  if excess == 0 {
+    machine.run_to(spent)
+    expect machine.clock == spent
+  } else {
+    expect machine.run_to(spent) fails Fault { cause: :out_of_cycles, line_number: 3 }
+  }
+}
+
 // Recurses until this many calls are in progress, counting main, and returns how many there were.
 fn nest_calls(count: Int) -> Int {
   run("set r0, 1;call f;ret;fn f;add r0, r0, 1;jeq r0, {count}, end;call f;end:").0

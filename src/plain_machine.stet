@@ -29,6 +29,9 @@ pub spec fn start(program: Program) -> State {
   }
 }
 
+// Whether main has returned, with no fault.
+pub spec fn State.has_ended(self) -> Bool { @stack.is_empty() and @fault is none }
+
 pub spec fn State.register(self, index: Int) -> Int { @registers.get(index) else 0 }
 
 spec fn State.value(self, instruction: Instruction) -> Int {
@@ -64,6 +67,7 @@ spec fn State.after(self, program: Program, instruction: Instruction) -> State {
 
   require @fault is none
   claim result.clock == @clock + if result.fault is none { @cost(instruction) } else { 0 }
+  claim result.fault is none or @cost(instruction) <= 20
 
   // Time passes, or else the program moves on, so a run can't stay in one cycle forever.
   claim result.fault is not none
@@ -121,12 +125,14 @@ spec fn State.after(self, program: Program, instruction: Instruction) -> State {
 }
 
 // Runs each instruction that's over before this cycle starts, unless the program ends or faults.
+// One that would go beyond the limit faults as it begins.
 pub spec fn State.run_to(self, program: Program, cycle: Int) -> State {
   claim @clock <= result.clock <= max(@clock, cycle)
   decreases (cycle - @clock, program.code.size - @address)
 
   if @stack.is_empty() or @fault is not none { return self }
   instruction = program.code.get(@address) else return self
+  if @clock + @cost(instruction) > cycle_limit { return @with_fault(:out_of_cycles) }
   if @clock + @cost(instruction) > cycle { return self }
   next = @after(program, instruction)
   if next.fault is not none { next } else { next.run_to(program, cycle) }
@@ -146,15 +152,6 @@ pub proof fn pausing_changes_nothing(state: State, program: Program, pause: Int,
   }
 }
 
-// The fault, if any, of a run that was asked to reach this cycle and stopped in this state.
-pub spec fn State.fault_by(self, cycle: Int) -> Cause? {
-  if @fault is none and not @stack.is_empty() and cycle >= cycle_limit {
-    :out_of_cycles
-  } else {
-    @fault
-  }
-}
-
 // How a run with no pauses ends.
 pub spec fn end_of(program: Program) -> State { start(program).run_to(program, cycle_limit) }
 
@@ -165,7 +162,7 @@ pub spec fn stack_in(program: Program, cycle: Int) -> [FunctionId] {
 
 // Some function is running in each cycle that the run is said to take, and in no other.
 pub proof fn every_cycle_has_a_stack(program: Program, cycle: Int) {
-  require end_of(program).fault_by(cycle_limit) is none, 0 <= cycle <= cycle_limit
+  require end_of(program).has_ended(), 0 <= cycle <= cycle_limit
   claim stack_in(program, cycle).is_empty() == (cycle >= end_of(program).clock)
 
   pausing_changes_nothing(start(program), program, cycle, cycle_limit)
@@ -186,5 +183,23 @@ proof fn ends_after_pause(state: State, program: Program, pause: Int) {
   next = state.after(program, instruction)
   if state.clock + state.cost(instruction) <= pause and next.fault is none {
     ends_after_pause(next, program, pause)
+  }
+}
+
+// A run can only be paused in an instruction that will fault if that instruction is a short one.
+pub proof fn faults_after_pause(state: State, program: Program, pause: Int) {
+  spec end = state.run_to(program, cycle_limit)
+
+  require pause <= cycle_limit, end.fault is not none
+
+  claim state.run_to(program, pause).fault is not none or end.clock + 20 > pause
+
+  decreases (pause - state.clock, program.code.size - state.address)
+
+  if state.stack.is_empty() or state.fault is not none { return }
+  instruction = program.code.get(state.address) else return
+  next = state.after(program, instruction)
+  if state.clock + state.cost(instruction) <= pause and next.fault is none {
+    faults_after_pause(next, program, pause)
   }
 }

@@ -25,8 +25,8 @@ pub fn measure(program: Program, interval: Interval, seed: Int) -> Profile {
   spec unsampled = end_of(program)
 
   // Being sampled doesn't change a program's answer, its time or its fault.
-  claim if fails fault { unsampled.fault_by(cycle_limit) == fault.cause }
-  claim if succeeds { unsampled.fault_by(cycle_limit) is none }
+  claim if fails fault { unsampled.fault == fault.cause }
+  claim if succeeds { unsampled.has_ended() }
   claim if succeeds {
     result.answer == unsampled.register(0) and result.cycles == unsampled.clock
   }
@@ -65,6 +65,10 @@ pub fn measure(program: Program, interval: Interval, seed: Int) -> Profile {
     spec stop = min(cycle, cycle_limit)
     proof plain_machine.pausing_changes_nothing(start(program), program, previous, stop)
     proof plain_machine.pausing_changes_nothing(start(program), program, stop, cycle_limit)
+    proof if previous >= 0 and unsampled.fault is not none {
+      plain_machine.faults_after_pause(start(program), program, previous)
+    }
+
     machine.run_to(cycle)
     if machine.has_ended() { break }
     recorder.record(machine.stack, machine.kept_depth)
