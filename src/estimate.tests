@@ -12,6 +12,12 @@ test "a margin shrinks when much of the run was sampled" {
   expect estimate(25, 50, 100) == Estimate { cycles: 50, margin: 16 }
 }
 
+// For 18 of 36 samples in 100 cycles, the correction is 64 / 99. The interval's half is then 18.65
+// cycles, and half a sample is 1.39. With 64 / 100 they would come to just under 20.
+test "a margin that's just over a whole number of cycles is rounded up" {
+  expect estimate(18, 36, 100) == Estimate { cycles: 50, margin: 21 }
+}
+
 test "sampling every cycle is exact, and sampling none says nothing" {
   expect estimate(7, 10, 10) == Estimate { cycles: 7, margin: 0 }
   expect estimate(0, 0, 10) == Estimate { cycles: 0, margin: 10 }

@@ -58,12 +58,31 @@ test "the interval is 1,000 unless another is given" with scenarios {
   })
 }
 
+fn seed_in(outcome: CommandResult) -> Int {
+  outcome.stdout.cut_text("--seed ").1?.cut(')').0.to_int() else panic("the report has a seed")
+}
+
 test "each run has a new seed, which repeats it" with scenarios {
   with_tool(() => {
     first = run_command("run in.asm -i 3")
-    seed = first.stdout.cut_text("--seed ").1?.cut(')').0 else panic("the report has a seed")
     expect run_command("run in.asm -i 3") != first
-    expect run_command("run in.asm -i 3 --seed {seed}") == first
+    expect run_command("run in.asm -i 3 --seed {seed_in(first)}") == first
+  })
+}
+
+// Two runs with one seed would make the same error, and one would seem to confirm the other.
+test "new seeds are drawn from a billion" with scenarios {
+  with_tool(() => {
+    seeds = List.filled_by(30, _ => seed_in(run_command("run in.asm")))
+    expect Set.of(seeds).size == 30 and seeds.any(seed => seed >= 500_000_000)
+  })
+}
+
+test "a seed that's given is used whole" with scenarios {
+  with_tool(() => {
+    for seed in [-1, 999_999_999, Int.min_value(), Int.max_value()] {
+      expect seed_in(run_command("run in.asm --seed {seed}")) == seed
+    }
   })
 }
 

@@ -14,6 +14,11 @@ test "seeds that differ in any one bit choose different cycles" {
   expect one.next_cycle() != other.next_cycle()
 }
 
+test "seeds that differ in any one decimal digit choose different cycles" {
+  var one = Schedule(1_000_000_000, 0), other = Schedule(1_000_000_000, Int(10).pow(each(0..=18)))
+  expect one.next_cycle() != other.next_cycle()
+}
+
 // Each count should be 1,000, with a standard deviation of 31.
 test "late in a long run, no phase of a period is favored" {
   var schedule = Schedule(each(1 << 20, 1_000_000_000), 1), hits = [0; 64]
