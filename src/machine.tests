@@ -82,6 +82,11 @@ test "the last word of memory can be used, and the next can't" {
   expect run("store r0, r0, -1") fails Fault { cause: :bad_address, line_number: 2 }
 }
 
+test "an address wraps before it's checked" {
+  expect run("set r1, {Int.min_value()};set r2, 7;store r2, r1, r1;load r0, r3, 0").0 == 7
+  expect run("set r1, {Int.max_value()};load r0, r1, r1") fails Fault { cause: :bad_address, .. }
+}
+
 test "a run may take 10^15 cycles, and no more" {
   expect run("work {1_000_000_000_000_000 - 2}").1 == 1_000_000_000_000_000 - 2
   expect run("work {1_000_000_000_000_000 - 1}") fails Fault {
