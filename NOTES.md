@@ -7,6 +7,17 @@
   marks those that "exceed the noise". We leave a tie unmarked.
 - **How sure is a margin?** The spec gives no level. A margin here is three standard deviations, so
   at least 99 figures in 100 are within theirs.
+- **Should a comparison's margins allow for the number of functions?** Each row is judged alone. An
+  exact run of 1,000 equal functions, compared with 20 sampled runs of the same program, got false
+  marks in 12 of them, and a sampled run got none. Wider margins would miss more real changes.
+- **How compact does the tree have to be?** It keeps every sampled chain whole. A recursion that
+  takes a new path 2,000 calls deep each time needed 1.5 GB, and saved 660 MB, for a run of 170
+  million cycles. Folding recursion would bound that, but `--tree` couldn't show its levels.
+- **Should the interval grow in a very long run?** It's fixed, so `work 1000000000000` takes a
+  billion samples and about 12 seconds by default, and the longest legal run takes hours, even if
+  it faults afterward.
+- **Should a failed `--save` still print the report?** It doesn't, and a missing folder is only
+  noticed once the run is over, so a typo costs the whole run.
 
 ## Rules that must always hold
 1. The functions' own sample counts add up to the samples taken.
