@@ -1,5 +1,7 @@
 // These tests run the real main on a simulated machine.
-import server/scenarios { CommandResult, read_file, run_command, start_command, write_file }
+import server/scenarios {
+  CommandResult, main_host, read_file, run_command, start_command, write_file,
+}
 
 // main takes 6 cycles of its own. countdown takes 17 in each of two levels, and 3 in the last.
 const recursive = """
@@ -201,8 +203,79 @@ test "saving never overwrites the program, and a fault keeps the old profile" wi
   })
 }
 
-test "a profile that can't be saved exits with 3" with scenarios {
-  with_tool(() => expect run_command("run in.asm --save no/folder").exit_code == 3)
+const shared_callee = """
+  fn main
+    call a
+    call b
+    ret
+  fn a
+    work 10
+    call b
+    ret
+  fn b
+    work 20
+    ret
+  """
+
+const shared_callee_report = """
+  67 cycles, 67 samples, answer 0 (--interval 1 --seed 1)
+
+  function    own  cycles  margin  samples   total  cycles  margin  samples
+  b         65.7%      44      ±0       44   65.7%      44      ±0       44
+  a         22.4%      15      ±0       15   55.2%      37      ±0       37
+  main      11.9%       8      ±0        8  100.0%      67      ±0       67
+  """
+
+fn unsaved(reason: Str, text: Str) -> CommandResult {
+  CommandResult { ..refused(3, "the profile wasn't saved: {reason}"), stdout: "{text}\n" }
+}
+
+const no_folder = `"missing/p.json": no such file or folder`
+
+test "a profile that can't be saved exits with 3, and is still reported" with scenarios {
+  with_tool(() => {
+    write_file("p.asm", shared_callee)
+    expect run_command("run p.asm --interval 1 --seed 1 --save missing/p.json")
+      == unsaved(no_folder, shared_callee_report)
+    expect run_command("run p.asm --interval 1000000000000000 --seed 1 --save missing/p.json")
+      == unsaved(no_folder, """
+        67 cycles, 0 samples, answer 0 (--interval 1000000000000000 --seed 1)
+
+        The run ended before its first sample. Try a smaller --interval.
+        """)
+    expect not main_host().edit_disk(disk => disk.is_folder("missing"))
+
+    write_file("out/keep.txt", "kept\n")
+    expect run_command("run p.asm --interval 1 --seed 1 --tree --save out") == unsaved(
+      `"out": it's a folder`,
+      """
+        {shared_callee_report}
+
+        call tree    own  cycles  margin  samples   total  cycles  margin  samples
+        main       11.9%       8      ±0        8  100.0%      67      ±0       67
+          a        22.4%      15      ±0       15   55.2%      37      ±0       37
+            b      32.8%      22      ±0       22   32.8%      22      ±0       22
+          b        32.8%      22      ±0       22   32.8%      22      ±0       22
+        """,
+    )
+    expect read_file("out/keep.txt") == "kept\n"
+  })
+}
+
+test "a failed save is reported with 3 even if the reader goes away" with scenarios {
+  with_tool(() => {
+    process = start_command("run in.asm --save missing/p.json")
+    process.close_output()
+    expect process.wait_for_exit(1m) == 3
+    expect process.stderr() == "jitter: the profile wasn't saved: {no_folder}\n"
+  })
+}
+
+test "a fault gives no report, even if the save would have failed too" with scenarios {
+  with_tool(() => {
+    write_file("z.asm", "fn main\n  div r0, r0, 0\n  ret\n")
+    expect run_command("run z.asm --save missing/z.json") == refused(1, "z.asm:2: division by zero")
+  })
 }
 
 test "whatever fails, the saved profile is the old one or the new one" with scenarios {
