@@ -60,6 +60,15 @@ fn run(file: cli.File, options: RunOptions) {
 
   claim never uses files except [files.read, io.save_or_print]
 
+  // A run that finishes is never thrown away. Its report is printed, whatever else goes wrong.
+  claim after measure_file returned finished {
+    any report.single_run(reported, with_tree) returned text {
+      reported == finished
+        and with_tree == options.tree
+        and (print(text) called or io.write_stdout(text.bytes) called)
+    }
+  }
+
   if options.save is some(out) { refuse_same_file(file.path(), out.path()) }
   measured = measure_file(file, options)
 
@@ -106,6 +115,10 @@ fn perform(command: Command) {
 }
 
 fn main() -> u8 {
+  // A failed save is never passed over, whatever else goes wrong.
+  claim after save failed _ { io.report called }
+  claim if save failed _ { result == 3 }
+
   command = cli.read<Command>("jitter") catch e { return cli.report(e) }
   perform(command) catch failure {
     return io.report(failure.trouble.exit_code, "jitter: {system.unquoted_line(failure.message)}")

@@ -1,6 +1,6 @@
 // These tests run the real main on a simulated machine.
 import server/scenarios {
-  CommandResult, main_host, read_file, run_command, start_command, write_file,
+  CommandResult, DiskFault, main_host, read_file, run_command, start_command, write_file,
 }
 
 // main takes 6 cycles of its own. countdown takes 17 in each of two levels, and 3 in the last.
@@ -275,6 +275,42 @@ test "a fault gives no report, even if the save would have failed too" with scen
   with_tool(() => {
     write_file("z.asm", "fn main\n  div r0, r0, 0\n  ret\n")
     expect run_command("run z.asm --save missing/z.json") == refused(1, "z.asm:2: division by zero")
+  })
+}
+
+fn file_names() -> List<Text> { main_host().edit_disk(disk => disk.files.keys().sorted()) }
+
+// A save makes six changes to the disk, so in the last cases nothing fails.
+test "whichever step of a save fails, the report is the same and nothing is left" with scenarios {
+  with_tool(() => {
+    command = "run in.asm -i 1 --seed 5 {each("", "--tree")}"
+    plain = run_command(command)
+    write_file("out.json", "old")
+    step = each(0..8)
+    main_host().edit_disk(disk => { disk.failing_changes = [step] })
+
+    outcome = run_command("{command} --save out.json")
+    expect outcome.stdout == plain.stdout and file_names() == ["in.asm", "out.json"]
+    if outcome.exit_code == 0 {
+      expect outcome.stderr == "" and read_file("out.json") == "{saved_recursive}\n"
+    } else {
+      expect outcome.exit_code == 3
+      expect outcome.stderr.starts_with("jitter: the profile wasn't saved: ")
+    }
+  })
+}
+
+test "a failed save keeps the old file, unless only the folder's last sync fails" with scenarios {
+  with_tool(() => {
+    (fault, kept) = each(
+      (DiskFault.full, "old"),
+      (DiskFault.error, "old"),
+      (DiskFault.error_after(1), "{saved_recursive}\n"),
+    )
+    write_file("out.json", "old")
+    scenarios.set_disk_fault(fault)
+    expect run_command("run in.asm -i 1 --seed 5 --save out.json").exit_code == 3
+    expect read_file("out.json") == kept and file_names() == ["in.asm", "out.json"]
   })
 }
 
