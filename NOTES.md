@@ -1,8 +1,9 @@
 # Notes
 
 ## Open questions about the spec
-- **Should a failed `--save` still print the report?** It doesn't, and a missing folder is only
-  noticed once the run is over, so a typo costs the whole run.
+- **Must a save that fails in its very last step put the old file back?** That step is the folder's
+  sync, after the new file has taken the name. If a failing disk refuses it, the save is reported
+  as failed, but the whole new profile is there. Such a disk can't be relied on to undo that.
 
 ## Rules that must always hold
 1. The functions' own sample counts add up to the samples taken.
@@ -13,6 +14,8 @@
 5. A sample is charged to the calls that were really running in its cycle, and being sampled
    doesn't change what a program does.
 6. The margins are honest: a function's true time is within its margin at least 99 times in 100.
+7. A run that finishes prints the same report whether its save succeeds, fails or wasn't asked for.
+8. A failed save is always reported, and never ends with exit code 0.
 
 ## Other rules that a user would notice
 - Without `--seed`, each run gets a new seed, which its report shows.
@@ -20,7 +23,11 @@
 - A program that faults gives no profile, and one that never ends runs until it's interrupted.
 - An instruction that would take a run beyond 10^15 cycles faults as it begins, unsampled.
 - `main` is one of the 100,000 calls that may be in progress.
-- `--save` replaces its file whole or not at all, and refuses to overwrite the program.
+- `--save` replaces its file whole or not at all, and refuses to overwrite the program. If the
+  system can't say whether the path is the program, as with a loop of links, that's refused too,
+  before the run and with 2.
+- A failed save makes no folder and leaves nothing behind. Its complaint comes before the report,
+  and is followed by a second if the report can't be written either.
 - A report lists the functions with the most own time first, and only counts those never sampled.
 - The tree keeps every sampled chain of calls whole, and doesn't fold recursion.
 - `--tree` lists the busiest callees first, leaves out chains with under 1% of the samples, and

@@ -50,7 +50,8 @@ fn measure_file(file: cli.File, options: RunOptions) -> Profile {
   }
 }
 
-fn run(file: cli.File, options: RunOptions) {
+// Returns the exit code.
+fn run(file: cli.File, options: RunOptions) -> u8 {
   // A profile is only saved to a file that was found not to be the program.
   claim before io.save_or_print(written, _) {
     any io.is_same_file(program, out) returned is_same {
@@ -71,10 +72,20 @@ fn run(file: cli.File, options: RunOptions) {
 
   if options.save is some(out) { refuse_same_file(file.path(), out.path()) }
   measured = measure_file(file, options)
+  text = report.single_run(measured, options.tree)
 
   // The profile is saved first, since a reader that goes away ends the tool as it prints.
-  if options.save is some(out) { save(out.path(), measured) }
-  print(report.single_run(measured, options.tree))
+  if options.save is some(out) {
+    save(out.path(), measured) catch failure {
+      // The complaint doesn't wait for the report's reader, who may be slow or gone.
+      exit_code = complain(failure)
+      print_if_still_read(text)
+      return exit_code
+    }
+  }
+
+  print(text)
+  0
 }
 
 fn refuse_same_file(program: Path, out: Path) {
@@ -100,18 +111,36 @@ fn load(file: cli.File) -> Profile {
   }
 }
 
+fn incomplete_output(cause: io.Error) -> Failure {
+  Failure { trouble: :lost_output, message: "the output is incomplete: {cause}" }
+}
+
+// If the reader has gone away, this ends the tool with 141.
 fn print(text: Str) {
-  io.with_stdout(add => add(text)) catch e {
-    fail Failure { trouble: :lost_output, message: "the output is incomplete: {e}" }
+  io.with_stdout(add => add(text)) catch e { fail incomplete_output(e) }
+}
+
+// Like print, but carries on if the reader has gone away.
+fn print_if_still_read(text: Str) {
+  io.write_stdout(text) catch e {
+    if e.reason is not :closed { fail incomplete_output(e) }
   }
 }
 
-fn perform(command: Command) {
+// Returns the exit code.
+fn complain(failure: Failure) -> u8 {
+  io.report(failure.trouble.exit_code, "jitter: {system.unquoted_line(failure.message)}")
+}
+
+// Returns the exit code.
+fn perform(command: Command) -> u8 {
   match command {
-    :run(file, options) => run(file, options)
+    :run(file, options) => return run(file, options)
     :report(file, options) => print(report.single_run(load(file), options.tree))
     :compare(before, after) => print(report.differences(load(before), load(after)))
   }
+
+  0
 }
 
 fn main() -> u8 {
@@ -120,9 +149,5 @@ fn main() -> u8 {
   claim if save failed _ { result == 3 }
 
   command = cli.read<Command>("jitter") catch e { return cli.report(e) }
-  perform(command) catch failure {
-    return io.report(failure.trouble.exit_code, "jitter: {system.unquoted_line(failure.message)}")
-  }
-
-  0
+  perform(command) catch failure { complain(failure) }
 }

@@ -43,3 +43,21 @@ timeout 50 "$PROGRAM" run after.asm --interval 100 --seed 2 --save after.json > 
 timeout 50 "$PROGRAM" compare before.json after.json > out
 test "$(grep -cE '^f777 .*SLOWER$' out)" = 2
 test "$(grep -cE '^f[0-9]+ .*(SLOWER|faster)$' out)" = 2
+
+# A failed save still gives the whole report, which is far more than a pipe holds. A reader that
+# leaves after one line hides neither the complaint nor the exit code.
+run_unsaved() {
+  code=0
+  timeout 50 "$PROGRAM" run after.asm --interval 100 --seed 2 --save missing/p.json 2> err || code=$?
+  echo "exit $code" >> err
+}
+cat > expected <<'END'
+jitter: the profile wasn't saved: "missing/p.json": no such file or folder
+exit 3
+END
+timeout 50 "$PROGRAM" report after.json > out
+run_unsaved | cmp - out
+cmp err expected
+run_unsaved | head -n 1 > out
+cmp err expected
+test ! -e missing

@@ -28,6 +28,12 @@ if [ -w /dev/full ]; then
   "$PROGRAM" run short.asm > /dev/full 2> err || code=$?
   test "$code" = 3
   expect_line err 'the output is incomplete'
+
+  code=0
+  "$PROGRAM" run short.asm --save missing/p.json > /dev/full 2> err || code=$?
+  test "$code" = 3
+  expect_line err "the profile wasn't saved"
+  expect_line err 'the output is incomplete'
 fi
 
 # A link to the program is still the program.
