@@ -271,6 +271,21 @@ test "a failed save is reported with 3 even if the reader goes away" with scenar
   })
 }
 
+test "a save to standard output is reported too, if the reader goes away" with scenarios {
+  with_tool(() => {
+    command = "run in.asm -i 1 --seed 5"
+    saving = "{command} --save {each("/dev/stdout", "/dev/fd/1")}"
+    expect run_command(saving)
+      == CommandResult { stdout: "{saved_recursive}\n{run_command(command).stdout}" }
+
+    process = start_command(saving)
+    process.close_output()
+    expect process.wait_for_exit(1m) == 3
+    expect process.stderr()
+      == "jitter: the profile wasn't saved: \"standard output\": it's closed\n"
+  })
+}
+
 test "a fault gives no report, even if the save would have failed too" with scenarios {
   with_tool(() => {
     write_file("z.asm", "fn main\n  div r0, r0, 0\n  ret\n")
