@@ -99,7 +99,15 @@ fn refuse_same_file(program: Path, out: Path) {
 }
 
 fn save(out: Path, measured: Profile) {
-  io.save_or_print(out, add => add(json.encode(measured) + "\n")) catch e {
+  saved = json.encode(measured) + "\n"
+  {
+    // For these two names, save_or_print would end the tool without a word at a closed pipe.
+    if out.display() is "/dev/stdout" | "/dev/fd/1" {
+      io.write_stdout(saved)
+    } else {
+      io.save_or_print(out, add => add(saved))
+    }
+  } catch e {
     fail Failure { trouble: :lost_output, message: "the profile wasn't saved: {e}" }
   }
 }
