@@ -363,6 +363,64 @@ test "a comparison marks what changed" with scenarios {
   })
 }
 
+const unsampled_short = `{"interval":1000000,"seed":1,"answer":0,"cycles":67,`
+  + `"tree":{"names":["main","a","b"],"nodes":[],"samples":0}}`
+
+const unsampled_long = `{"interval":1000000,"seed":2,"answer":7,"cycles":98,`
+  + `"tree":{"names":["main","b"],"nodes":[],"samples":0}}`
+
+test "a comparison of two runs with no samples says so, in place of its tables" with scenarios {
+  with_tool(() => {
+    write_file("a.json", unsampled_short)
+    write_file("b.json", unsampled_long)
+    expect run_command("compare a.json a.json") == printed("""
+      before: 67 cycles, 0 samples, answer 0 (--interval 1000000 --seed 1)
+      after:  67 cycles, 0 samples, answer 0 (--interval 1000000 --seed 1)
+
+      cycles     before  after  change  margin
+      whole run      67     67       0      ±0
+
+      Neither run has a sample, so no functions can be compared. Try a smaller --interval.
+      """)
+    expect run_command("compare a.json b.json") == printed("""
+      before: 67 cycles, 0 samples, answer 0 (--interval 1000000 --seed 1)
+      after:  98 cycles, 0 samples, answer 7 (--interval 1000000 --seed 2)
+      The two runs gave different answers.
+
+      cycles     before  after  change  margin
+      whole run      67     98     +31      ±0  SLOWER
+
+      Neither run has a sample, so no functions can be compared. Try a smaller --interval.
+      """)
+  })
+}
+
+test "a comparison has its tables if just one run has samples" with scenarios {
+  with_tool(() => {
+    write_file("a.json", unsampled_short)
+    write_file(
+      "b.json",
+      `{"interval":1,"seed":3,"answer":0,"cycles":507,"tree":{"names":["main","b"],"nodes":[`
+        + `{"function":0,"depth":0,"own":5},{"function":1,"depth":1,"own":502}],"samples":507}}`,
+    )
+    expect run_command("compare a.json b.json") == printed("""
+      before: 67 cycles, 0 samples, answer 0 (--interval 1000000 --seed 1)
+      after:  507 cycles, 507 samples, answer 0 (--interval 1 --seed 3)
+
+      cycles     before  after  change  margin
+      whole run      67    507    +440      ±0  SLOWER
+
+      own cycles  before  after  change  margin
+      b                0    502    +502     ±67  SLOWER
+      main             0      5      +5     ±67
+
+      total cycles  before  after  change  margin
+      main               0    507    +507     ±67  SLOWER
+      b                  0    502    +502     ±67  SLOWER
+      """)
+  })
+}
+
 test "--tree adds the chains of calls" with scenarios {
   with_tool(() => {
     measured = run_command("run in.asm -i 1 --save out.json --tree")
