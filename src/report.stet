@@ -120,6 +120,9 @@ fn difference_cells(name: Str, difference: Difference) -> List<Text> {
 
 // The largest changes come first.
 fn difference_table(title: Str, differences: [(Text, Difference)]) -> Text {
+  // Headings alone would read as if nothing had changed.
+  proved require not differences.is_empty()
+
   var rows: List<List<Text>> = [[title, "before", "after", "change", "margin"]]
   for (name, difference) in differences.sorted_by(((_, each)) => -each.change().abs()) {
     rows.push(difference_cells(name, difference))

@@ -99,6 +99,26 @@ test "a run with a single sample has a table" {
   expect labels(text.cut_text("\n\n").1 else "") == ["main"]
 }
 
+type FewSamples = Int where 0 <= it <= 2
+
+test "every table has a row, and a comparison has its tables if there's any sample" (
+  own: [FewSamples; 4],
+) {
+  before = run_of([(0, 0, own[0]), (1, 1, own[1])])
+  after = run_of([(0, 0, own[2]), (2, 1, own[3])])
+  compared = differences(before, after)
+  for text in [single_run(before, with_tree: true), compared] {
+    for paragraph in text.split_text("\n\n") {
+      if paragraph.contains("  margin") { expect paragraph.lines().size > 1 }
+    }
+  }
+
+  has_samples = own.sum() > 0
+  expect compared.contains("\nown cycles ") == has_samples
+  expect compared.contains("\ntotal cycles ") == has_samples
+  expect compared.contains("Neither run has a sample") == not has_samples
+}
+
 test "different answers are pointed out, whichever is larger" {
   (run, answer) = (run_of([(0, 0, 1)]), each(-1, 0, 1))
   expect differences(run, Profile { ..run, answer }).contains("different answers") == (answer != 0)
