@@ -36,6 +36,8 @@
 - Each row of a comparison is judged alone, however many rows there are.
 - A comparison matches functions by name, and lists the largest changes first. One that's missing
   from a program took exactly 0 cycles there.
+- If neither run has a sample, a comparison says so after the whole run's row, in place of the two
+  tables of functions.
 - The whole run's cycles are counted exactly, so any change in them is marked.
 - Runs with different intervals or answers can be compared. Different answers are pointed out.
 - `compare` exits with 0 whether or not anything got slower.

@@ -86,6 +86,7 @@ pub fn functions(before: Profile, after: Profile) -> List<Row> {
   }
 
   claim result.all_distinct(row => row.name)
+  claim result.is_empty() == (before.tree.samples == 0 and after.tree.samples == 0)
 
   (earlier, later) = (times_by_name(before), times_by_name(after))
   var rows = List<Row>()
@@ -120,6 +121,7 @@ const absent = Times { own: no_time, total: no_time, is_sampled: false }
 
 fn times_by_name(run: Profile) -> Map<Text, Times> {
   claim every name in run.tree.names { result.has(name) }
+  claim (run.tree.samples > 0) == any name in run.tree.names { was_sampled(name, run) }
   claim every name, times in result {
     are_times_of(times.own, times.total, name, run) and times.is_sampled == was_sampled(name, run)
   }

@@ -137,6 +137,12 @@ pub fn differences(before: Profile, after: Profile) -> Text {
   text.add("\n{difference_table("cycles", [("whole run", comparison.whole_run(before, after))])}")
 
   rows = comparison.functions(before, after)
+  if rows.is_empty() {
+    text.add("\nNeither run has a sample, so no functions can be compared. ")
+    text.add("Try a smaller --interval.\n")
+    return text
+  }
+
   text.add("\n{difference_table("own cycles", rows.map(row => (row.name, row.own)))}")
   text.add("\n{difference_table("total cycles", rows.map(row => (row.name, row.total)))}")
   text
