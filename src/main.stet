@@ -98,14 +98,15 @@ fn refuse_same_file(program: Path, out: Path) {
   }
 }
 
+fn as_saved(measured: Profile) -> Text { json.encode(measured) + "\n" }
+
 fn save(out: Path, measured: Profile) {
-  saved = json.encode(measured) + "\n"
   {
     // For these two names, save_or_print would end the tool without a word at a closed pipe.
     if out.display() is "/dev/stdout" | "/dev/fd/1" {
-      io.write_stdout(saved)
+      io.write_stdout(as_saved(measured))
     } else {
-      io.save_or_print(out, add => add(saved))
+      io.save_or_print(out, add => add(as_saved(measured)))
     }
   } catch e {
     fail Failure { trouble: :lost_output, message: "the profile wasn't saved: {e}" }
