@@ -101,6 +101,10 @@ fn refuse_same_file(program: Path, out: Path) {
 fn as_saved(measured: Profile) -> Text { json.encode(measured) + "\n" }
 
 fn save(out: Path, measured: Profile) {
+  claim if succeeds {
+    io.save_or_print never failed and io.write_stdout never failed
+  }
+
   {
     // For these two names, save_or_print would end the tool without a word at a closed pipe.
     if out.display() is "/dev/stdout" | "/dev/fd/1" {

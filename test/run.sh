@@ -41,6 +41,11 @@ ln -s short.asm link.json
 expect_exit 2 run short.asm --save link.json
 expect_line short.asm '^fn main$'
 
+# A path that can't be told apart from the program is refused before the run too.
+ln -s loop.json loop.json
+expect_exit 2 run short.asm --save loop.json
+test ! -s out
+
 printf 'fn main\n call main\n ret\n' > endless.asm
 expect_exit 1 run endless.asm
 expect_line err 'endless.asm:2: the call stack is full'
