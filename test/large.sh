@@ -48,7 +48,7 @@ test "$(grep -cE '^f[0-9]+ .*(SLOWER|faster)$' out)" = 2
 # leaves after one line hides neither the complaint nor the exit code.
 run_unsaved() {
   code=0
-  timeout 50 "$PROGRAM" run after.asm --interval 100 --seed 2 --save missing/p.json 2> err || code=$?
+  timeout 50 "$PROGRAM" run after.asm -i 100 --seed 2 --save missing/p.json 2> err || code=$?
   echo "exit $code" >> err
 }
 cat > expected <<'END'
