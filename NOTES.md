@@ -1,9 +1,7 @@
 # Notes
 
 ## Open questions about the spec
-- **Must a save that fails in its very last step put the old file back?** That step is the folder's
-  sync, after the new file has taken the name. If a failing disk refuses it, the save is reported
-  as failed, but the whole new profile is there. Such a disk can't be relied on to undo that.
+None.
 
 ## Rules that must always hold
 1. The functions' own sample counts add up to the samples taken.
@@ -16,6 +14,12 @@
 6. The margins are honest: a function's true time is within its margin at least 99 times in 100.
 7. A run that finishes prints the same report whether its save succeeds, fails or wasn't asked for.
 8. A failed save is always reported, and never ends with exit code 0.
+9. The own samples of a function's lines add up to that function's own samples.
+10. However a program recurses, a sample counts at most once in a line's or a loop's total. Such a
+    total is never less than its own samples, or more than its function's total.
+11. `--lines` only adds to the end of a report. Everything above it is the same with or without it.
+12. A sample 100,000 calls deep costs about as much as a shallow one. What lines and loops add to
+    memory and to a saved profile doesn't keep growing with the number of samples.
 
 ## Other rules that a user would notice
 - Without `--seed`, each run gets a new seed, which its report shows.
@@ -26,12 +30,24 @@
 - `--save` replaces its file whole or not at all, and refuses to overwrite the program. If the
   system can't say whether the path is the program, as with a loop of links, that's refused too,
   before the run and with 2.
+- If a disk refuses only a save's very last step, the folder's sync, the whole new profile may stay.
+  The failure is still reported.
 - A failed save makes no folder and leaves nothing behind. Its complaint comes before the report,
   and is followed by a second if the report can't be written either.
 - A report lists the functions with the most own time first, and only counts those never sampled.
 - The tree keeps every sampled chain of calls whole, and doesn't fold recursion.
 - `--tree` lists the busiest callees first, leaves out chains with under 1% of the samples, and
   numbers the levels below the 16th instead of indenting them.
+- `--lines` lists the lines in the order of the function table, and then by number, and only counts
+  those never sampled. It shows an instruction as written, without its comment or extra white space.
+- Each label that's jumped back to is a loop of its own, even if another names the same instruction.
+- `--lines` lists the loops with the largest total first, and on a tie the earlier label. It leaves
+  out those never sampled, and the whole table if that's all of them.
+- `--save` always keeps the lines and loops, so `report --lines` never needs the program. For a
+  profile from before they were kept, it says so in place of both tables, and exits with 0.
+- A run with no samples prints the same with or without `--lines`, even from such an older profile.
+- A profile whose counts break rule 9 or the bounds in rule 10 is refused with 2, even by `compare`
+  or without `--lines`.
 - A slowdown is more cycles, and not a larger share of the run.
 - Each row of a comparison is judged alone, however many rows there are.
 - A comparison matches functions by name, and lists the largest changes first. One that's missing
