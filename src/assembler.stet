@@ -21,6 +21,7 @@ type Assembler {
   line_number: Int = 0,
   code: List<Instruction> = [],
   line_numbers: List<Int> = [],
+  written: Text = "",
   ids: Map<Text, FunctionId> = Map(),
   starts: List<u32> = [],
   calls: List<Reference> = [],
@@ -54,7 +55,10 @@ fn Assembler.read_line(edit self, line: Str) {
 
   word_end = line.find_in(blanks) else line.size
   (word, rest) = (line[..word_end], line[word_end..].trim())
-  if word == "fn" { @open_function(rest) } else { @add_instruction(word, rest) }
+  if word == "fn" { return @open_function(rest) }
+
+  @add_instruction(word, rest)
+  @written.add("{line}\n")
 }
 
 fn Assembler.check_name(self, word: Str) {
@@ -157,5 +161,12 @@ fn Assembler.finish(edit self) -> Program {
 
   entry = @ids.get("main")
     else fail Mistake { line_number: none, message: "there's no function 'main'" }
-  Program { code: @code, line_numbers: @line_numbers, names: @ids.keys(), starts: @starts, entry }
+  Program {
+    code: @code,
+    line_numbers: @line_numbers,
+    written: @written,
+    names: @ids.keys(),
+    starts: @starts,
+    entry,
+  }
 }

@@ -23,10 +23,16 @@ test "operands, labels and calls are resolved" {
       Instruction { op: :back },
     ],
     line_numbers: [4, 5, 8, 10, 11, 12],
+    written: "jlt r15, -7, top\nret\njump top\nadd\tr1,r2 , r3\ncall helper\nret\n",
     names: ["helper", "main"],
     starts: [0, 2],
     entry: 1,
   }
+}
+
+test "each address is in the function that it was written in" {
+  program = assemble("fn a\nret\nfn main\nwork 1\nret\nfn b\nret")
+  expect List.filled_by(4, address => program.function_at(address)) == [0, 1, 1, 2]
 }
 
 test "a file from Windows is read" {

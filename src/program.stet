@@ -64,7 +64,13 @@ pub data Instruction {
 pub data Program {
   code: List<Instruction>,
   line_numbers: List<Int>,  // of each instruction
+  written: Text,            // each instruction's text on a line of its own, without its comment
   names: List<Text>,        // of each function
   starts: List<u32>,        // the address of each function
   entry: FunctionId,
+}
+
+// Returns the function that has the instruction at this address.
+pub fn Program.function_at(self, address: Int) -> FunctionId {
+  u32(@starts.partition_point(start => start <= address) - 1)
 }
