@@ -27,8 +27,10 @@ pub type Machine {
   registers: [Int; register_count + 1] = [0; register_count + 1],
   memory: List<Int>,
   pushed: List<Int> = [],
-  return_addresses: List<u32> = [],
-  address: u32,
+
+  // Where each call but main's will return to, and the instruction that's running.
+  pub readonly return_addresses: List<u32> = [],
+  pub readonly address: u32,
 
   // The cycles taken by the instructions that have finished.
   pub readonly clock: Cycles = 0,

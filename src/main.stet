@@ -44,7 +44,12 @@ fn measure_file(file: cli.File, options: RunOptions) -> Profile {
   }
 
   seed = options.seed else Random.below(1_000_000_000)
-  profile.measure(program, options.interval, seed) catch fault {
+  profile.measure(
+    program,
+    options.interval,
+    seed,
+    with_lines: options.save is not none,
+  ) catch fault {
     message = "{file.text()}:{fault.line_number}: {fault.cause.message}"
     fail Failure { trouble: :bad_program, message }
   }

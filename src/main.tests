@@ -144,16 +144,31 @@ test "the profile is saved even if the reader goes away" with scenarios {
   })
 }
 
-const saved_recursive = `{"interval":1,"seed":5,"answer":0,"cycles":43,"tree":{`
+// This is what was saved before profiles had lines.
+const saved_without_lines = `{"interval":1,"seed":5,"answer":0,"cycles":43,"tree":{`
   + `"names":["main","countdown","unused"],"nodes":[`
   + `{"function":0,"depth":0,"own":6},{"function":1,"depth":1,"own":17},`
   + `{"function":1,"depth":2,"own":17},{"function":1,"depth":3,"own":3}],"samples":43}}`
+
+const saved_recursive = saved_without_lines.trim_suffix("}")
+  + `,"listing":{"lines":[`
+  + `{"function":0,"number":2,"text":"set r1, 2","own":1,"total":1},`
+  + `{"function":0,"number":3,"text":"call countdown","own":3,"total":40},`
+  + `{"function":0,"number":4,"text":"ret","own":2,"total":2},`
+  + `{"function":1,"number":6,"text":"jeq r1, 0, end","own":3,"total":3},`
+  + `{"function":1,"number":7,"text":"work 10","own":20,"total":20},`
+  + `{"function":1,"number":8,"text":"sub r1, r1, 1","own":2,"total":2},`
+  + `{"function":1,"number":9,"text":"call countdown","own":6,"total":23},`
+  + `{"function":1,"number":11,"text":"ret","own":6,"total":6}],"unsampled_lines":1}}`
 
 test "a saved profile gives the same report" with scenarios {
   with_tool(() => {
     measured = run_command("run in.asm -i 1 --seed 5 --save out.json")
     expect read_file("out.json") == "{saved_recursive}\n"
     expect measured.exit_code == 0 and run_command("report out.json") == measured
+
+    write_file("old.json", saved_without_lines)
+    expect run_command("report old.json") == measured
   })
 }
 
@@ -172,6 +187,36 @@ test "a profile that contradicts itself is refused" with scenarios {
       expect outcome.exit_code == 2 and outcome.stdout == ""
       expect outcome.stderr.starts_with("jitter: bad isn't a saved profile: ")
       expect outcome.stderr.contains(reason)
+    }
+  })
+}
+
+// countdown has 37 samples of its own, and as many in its total.
+test "a profile whose lines break the sum or the bounds is refused by every command"
+    with scenarios {
+  with_tool(() => {
+    wrong_sum = "a function's lines don't add up to its own samples"
+    wrong_total = "a total is below its own samples or above its function's"
+    write_file("good", saved_recursive.replace(`"total":23`, `"total":37`))
+    expect run_command("report good").exit_code == 0
+
+    for (good, bad, reason) in [
+      (`"own":6,"total":23`, `"own":5,"total":23`, wrong_sum),
+      (`"own":6,"total":23`, `"own":7,"total":23`, wrong_sum),
+      (`"own":6,"total":23`, `"own":72057594037927936,"total":72057594037927936`, wrong_sum),
+      (`"function":0,"number":4`, `"function":1,"number":4`, wrong_sum),
+      (`"function":0,"number":4`, `"function":3,"number":4`, wrong_sum),
+      (`"total":23`, `"total":5`, wrong_total),
+      (`"total":23`, `"total":38`, wrong_total),
+      (`"own":1,"total":1`, `"own":0,"total":0`, "a line has no samples"),
+    ] {
+      write_file("bad", saved_recursive.replace(good, bad))
+      for command in ["report bad", "compare good bad", "compare bad good"] {
+        outcome = run_command(command)
+        expect outcome.exit_code == 2 and outcome.stdout == ""
+        expect outcome.stderr.starts_with("jitter: bad isn't a saved profile: ")
+        expect outcome.stderr.contains(reason)
+      }
     }
   })
 }

@@ -2,6 +2,8 @@
 import json { Json }
 import ./call_tree { CallTree, is_tree_of, samples_in, samples_with }
 import ./estimate { Estimate, estimate }
+import ./line_counter { LineCounter }
+import ./listing { Listing }
 import ./machine { Cycles, Machine }
 import ./plain_machine { cycle_limit, end_of, stack_in, start }
 import ./program { Program }
@@ -14,14 +16,25 @@ pub data Profile {
   answer: Int,     // what the program left in r0
   cycles: Cycles,  // of the whole run, counted exactly
   tree: CallTree,
-} where cycles > 0 and tree.samples <= cycles, "the run has too few cycles"
+
+  // This is none if lines weren't counted, as in a profile that an earlier version saved.
+  listing: Listing? = none,
+}
+  where cycles > 0 and tree.samples <= cycles, "the run has too few cycles",
+    listing?.adds_up_to(tree) else true, "a function's lines don't add up to its own samples",
+    listing?.is_within(tree) else true, "a total is below its own samples or above its function's"
 
 pub Profile is Json { is_saved = true }
 
 // The cycles that the schedule has chosen so far.
 spec fn drawn() -> [Int] { Schedule.next_cycle.calls.map(call => call.result else 0) }
 
-pub fn measure(program: Program, interval: Interval, seed: Int) -> Profile {
+pub fn measure(
+  program: Program,
+  interval: Interval,
+  seed: Int,
+  with_lines: Bool = false,
+) -> Profile {
   spec unsampled = end_of(program)
 
   // Being sampled doesn't change a program's answer, its time or its fault.
@@ -50,6 +63,7 @@ pub fn measure(program: Program, interval: Interval, seed: Int) -> Profile {
   claim if succeeds { result.interval == interval and result.seed == seed }
 
   var machine = Machine(program), schedule = Schedule(interval, seed), recorder = Recorder()
+  var counter: LineCounter? = if with_lines { LineCounter(program.code.size) } else { none }
   spec var previous = -1
   loop {
     invariant recorder.latest_stack().is_empty() or recorder.latest_stack() == machine.stack
@@ -72,6 +86,11 @@ pub fn measure(program: Program, interval: Interval, seed: Int) -> Profile {
     machine.run_to(cycle)
     if machine.has_ended() { break }
     recorder.record(machine.stack, machine.kept_depth)
+    if edit counter is some(lines) {
+      // main is always kept, and has no return address.
+      lines.record(machine.return_addresses, machine.kept_depth - 1, machine.address)
+    }
+
     spec previous = cycle
   }
 
@@ -80,7 +99,13 @@ pub fn measure(program: Program, interval: Interval, seed: Int) -> Profile {
   prove previous < machine.clock
   prove drawn().filter(cycle => cycle < machine.clock) == drawn()[..drawn().size - 1]
   tree = recorder.tree(program.names)
-  Profile { interval, seed, answer: machine.answer(), cycles: machine.clock, tree }
+  listing: Listing? = if edit counter is some(lines) {
+    Listing.of(program, lines.finish())
+  } else {
+    none
+  }
+
+  Profile { interval, seed, answer: machine.answer(), cycles: machine.clock, tree, listing }
 }
 
 pub fn Profile.estimate(self, hits: Int) -> Estimate { estimate(hits, @tree.samples, @cycles) }

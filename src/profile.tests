@@ -130,3 +130,66 @@ test "over many runs, at least 99 figures in 100 are within their margins of the
 
   for count in misses { expect count <= 10 }
 }
+
+// A plain account of the lines that are calling or running in every cycle. It reads the text for
+// itself, and knows just the instructions that program_text writes.
+fn lines_by_cycle(text: Str) -> List<List<Int>> {
+  lines = text.lines().map(line => line.trim())
+  var trails = List<List<Int>>(), calls = List<Int>(), levels = 0
+  var number = (lines.find("fn main") else panic("there's a main")) + 1
+  loop {
+    line = lines[number - 1]
+    words = line.words().list()
+    var cycles = 1, next = number + 1
+    match words[0] {
+      "work" => cycles = words[1].to_int() else panic("work has a number")
+      "call" => cycles = 3
+      "ret" => cycles = 2
+      "set" => levels = 3
+      "sub" => levels -= 1
+      "add" => if words[1] == "r1," { levels += 1 }
+      "jeq" => if levels == 0 {
+        next += lines[number..].find("end:") else panic("there's an end")
+      }
+      else => cycles = 0
+    }
+
+    for _ in 0..cycles { trails.push(calls + [number]) }
+    if words[0] == "call" {
+      calls.push(number)
+      next = (lines.find("fn {words[1]}") else panic("the function exists")) + 1
+    }
+
+    if words[0] == "ret" { next = (calls.pop() else return trails) + 1 }
+    number = next
+  }
+}
+
+test "each line has the samples of its cycles, and counting them changes nothing else" (
+  bodies: [Body; 3],
+  interval: SmallInterval,
+  seed: Int,
+) {
+  text = program_text(bodies)
+  trails = lines_by_cycle(text)
+  var schedule = Schedule(interval, seed), sampled = List<List<Int>>()
+  loop { sampled.push(trails.get(schedule.next_cycle()) else break) }
+
+  found = measure(assemble(text), interval, seed, with_lines: true)
+  expect Profile { ..found, listing: none } == measure(assemble(text), interval, seed)
+
+  listing = found.listing else panic("lines were asked for")
+  expect listing.lines.map(line => line.number) == Set.of(sampled.join([])).keys().sorted()
+  expect listing.lines.size + listing.unsampled_lines == text.count("\n ")
+  for line in listing.lines {
+    expect line.text == text.lines()[line.number - 1].trim()
+    expect line.own == sampled.count(trail => trail.last() == line.number)
+    expect line.total == sampled.count(trail => trail.has(line.number))
+  }
+}
+
+test "a line's text has no comment, and one space for each run of white space" {
+  program = assemble("fn main\r\n\t add \t r1,r2 ,\u{c}\r 3  # 4\r\nret#\r\n")
+  expect measure(program, 1, 1, with_lines: true).listing?.lines.map(line => line.text)
+    == ["add r1,r2 , 3", "ret"]
+}
