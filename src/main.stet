@@ -19,10 +19,12 @@ data RunOptions {
   seed: Int?,                 // take the same samples as an earlier run
   save: cli.File?,            // also write the profile to this file
   tree: Bool,                 // also print the call tree
+  lines: Bool,                // also print the lines and loops
 }
 
 data ReportOptions {
-  tree: Bool,  // also print the call tree
+  tree: Bool,   // also print the call tree
+  lines: Bool,  // also print the lines and loops
 }
 
 Command is cli.Cli
@@ -44,12 +46,8 @@ fn measure_file(file: cli.File, options: RunOptions) -> Profile {
   }
 
   seed = options.seed else Random.below(1_000_000_000)
-  profile.measure(
-    program,
-    options.interval,
-    seed,
-    with_lines: options.save is not none,
-  ) catch fault {
+  with_lines = options.lines or options.save is not none
+  profile.measure(program, options.interval, seed, with_lines) catch fault {
     message = "{file.text()}:{fault.line_number}: {fault.cause.message}"
     fail Failure { trouble: :bad_program, message }
   }
@@ -68,16 +66,17 @@ fn run(file: cli.File, options: RunOptions) -> u8 {
 
   // A run that finishes is never thrown away. Its report is printed, whatever else goes wrong.
   claim after measure_file returned finished {
-    any report.single_run(reported, with_tree) returned text {
+    any report.single_run(reported, with_tree, with_lines) returned text {
       reported == finished
         and with_tree == options.tree
+        and with_lines == options.lines
         and (print(text) called or io.write_stdout(text.bytes) called)
     }
   }
 
   if options.save is some(out) { refuse_same_file(file.path(), out.path()) }
   measured = measure_file(file, options)
-  text = report.single_run(measured, options.tree)
+  text = report.single_run(measured, options.tree, options.lines)
 
   // The profile is saved first, since a reader that goes away ends the tool as it prints.
   if options.save is some(out) {
@@ -154,7 +153,7 @@ fn complain(failure: Failure) -> u8 {
 fn perform(command: Command) -> u8 {
   match command {
     :run(file, options) => return run(file, options)
-    :report(file, options) => print(report.single_run(load(file), options.tree))
+    :report(file, options) => print(report.single_run(load(file), options.tree, options.lines))
     :compare(before, after) => print(report.differences(load(before), load(after)))
   }
 

@@ -232,7 +232,7 @@ test "a damaged profile is reported or refused, without a panic" (position: u16,
   var saved = copy saved_recursive.bytes
   saved[Int(position) % saved.size] = byte
   loaded = json.decode_saved<Profile>(saved) catch _ { return }
-  _ = report.single_run(loaded, with_tree: true)
+  _ = report.single_run(loaded, with_tree: true, with_lines: true)
 }
 
 test "saving never overwrites the program, and a fault keeps the old profile" with scenarios {
@@ -343,7 +343,7 @@ fn file_names() -> List<Text> { main_host().edit_disk(disk => disk.files.keys().
 // A save makes six changes to the disk, so in the last cases nothing fails.
 test "whichever step of a save fails, the report is the same and nothing is left" with scenarios {
   with_tool(() => {
-    command = "run in.asm -i 1 --seed 5 {each("", "--tree")}"
+    command = "run in.asm -i 1 --seed 5 {each("", "--tree", "--lines")}"
     plain = run_command(command)
     write_file("out.json", "old")
     step = each(0..8)
@@ -491,6 +491,63 @@ test "a deep tree numbers its levels, and leaves out the smallest chains" with s
     expect tree.contains("\n{indent}countdown ") and tree.contains("\n{indent}[17] countdown ")
     expect tree.contains("[30]") and not tree.contains("[31]")
     expect tree.ends_with("\nNot shown: 1 chain of calls under 1%.\n")
+  })
+}
+
+test "--lines adds each sampled line, even if the save fails" with scenarios {
+  with_tool(() => {
+    write_file("p.asm", shared_callee)
+    expect run_command("run p.asm --interval 1 --seed 1 --lines --save missing/p.json")
+      == unsaved(no_folder, """
+        {shared_callee_report}
+
+        line             own  cycles  margin  samples  total  cycles  margin  samples
+        b:10 work 20   59.7%      40      ±0       40  59.7%      40      ±0       40
+        b:11 ret        6.0%       4      ±0        4   6.0%       4      ±0        4
+        a:6 work 10    14.9%      10      ±0       10  14.9%      10      ±0       10
+        a:7 call b      4.5%       3      ±0        3  37.3%      25      ±0       25
+        a:8 ret         3.0%       2      ±0        2   3.0%       2      ±0        2
+        main:2 call a   4.5%       3      ±0        3  59.7%      40      ±0       40
+        main:3 call b   4.5%       3      ±0        3  37.3%      25      ±0       25
+        main:4 ret      3.0%       2      ±0        2   3.0%       2      ±0        2
+        """)
+  })
+}
+
+test "--lines only adds to a report, and a saved profile has them without its program"
+    with scenarios {
+  with_tool(() => {
+    (command, tree) = ("run in.asm -i {each(1, 7)} --seed 5", each("", "--tree"))
+    plain = run_command("{command} {tree} --save out.json")
+    with_lines = run_command("{command} {tree} --lines")
+    expect with_lines.exit_code == 0 and with_lines.stdout.starts_with("{plain.stdout}\nline  ")
+
+    write_file("in.asm", "fn main\nret")
+    expect run_command("report out.json {tree} --lines") == with_lines
+    expect run_command("report out.json {tree}") == plain
+  })
+}
+
+test "--lines says when a profile was saved without them" with scenarios {
+  with_tool(() => {
+    write_file("old.json", saved_without_lines)
+    command = "report old.json {each("", "--tree")}"
+    expect run_command("{command} --lines") == printed(
+      "{run_command(command).stdout}\n"
+        + "This profile was saved without lines. Run the program again to see them."
+    )
+  })
+}
+
+test "--lines adds nothing to a run with no samples, whether its profile is old or new"
+    with scenarios {
+  with_tool(() => {
+    write_file("p.asm", shared_callee)
+    write_file("old.json", unsampled_short)
+    plain = run_command("run p.asm -i 1000000 --seed 1")
+    expect plain.stdout.contains(" 0 samples")
+    expect run_command("run p.asm -i 1000000 --seed 1 --lines --save new.json") == plain
+    expect run_command("report {each("old", "new")}.json --lines") == plain
   })
 }
 

@@ -111,11 +111,12 @@ pub fn measure(
 pub fn Profile.estimate(self, hits: Int) -> Estimate { estimate(hits, @tree.samples, @cycles) }
 
 // One function's samples.
-pub data Counts { name: Str, own: Int, total: Int }
+pub data Counts { id: Size, name: Str, own: Int, total: Int }
 
 // Whether these are the name and the counts of the function with this id.
 pub spec fn Counts.belong_to(self, tree: CallTree, id: Int) -> Bool {
   0 <= id < tree.names.size
+    and @id == id
     and @name == tree.names[id]
     and @own == samples_in(tree.nodes, id)
     and @total == samples_with(tree.nodes, id)
@@ -147,7 +148,7 @@ pub fn Profile.functions(self) -> List<Counts> {
     invariant every counts in functions { 0 <= counts.own <= counts.total <= @tree.samples }
 
     proof call_tree.totals_are_possible(@tree.nodes, id)
-    functions.push(Counts { name, own: own[id], total: total[id] })
+    functions.push(Counts { id, name, own: own[id], total: total[id] })
   }
 
   functions.sort_by(function => (-function.own, -function.total))

@@ -1,6 +1,7 @@
 // Lays out what was measured as text.
 import unicode { Align }
 import ./comparison { Difference }
+import ./listing { Listing }
 import ./profile { Profile }
 
 // Says what was run, and how to take the same samples again.
@@ -24,13 +25,15 @@ fn time_cells(run: Profile, hits: Int) -> List<Text> {
   [share, time.cycles.with_commas(), "±{time.margin.with_commas()}", hits.with_commas()]
 }
 
-pub fn single_run(run: Profile, with_tree: Bool) -> Text {
+pub fn single_run(run: Profile, with_tree: Bool, with_lines: Bool = false) -> Text {
   if run.tree.samples == 0 {
     return "{summary(run)}\n\nThe run ended before its first sample. Try a smaller --interval.\n"
   }
 
-  text = "{summary(run)}\n\n{function_table(run)}"
-  if with_tree { "{text}\n{tree_table(run)}" } else { text }
+  var text = "{summary(run)}\n\n{function_table(run)}"
+  if with_tree { text.add("\n{tree_table(run)}") }
+  if with_lines { text.add("\n{listing_tables(run)}") }
+  text
 }
 
 fn headings(title: Str) -> List<Text> {
@@ -53,13 +56,14 @@ fn function_table(run: Profile) -> Text {
     }
   }
 
-  var text = format_table(rows)
-  if unseen > 0 {
-    text.add("\nNever sampled: {unseen.with_noun("function", "functions")}, ")
-    text.add("at 0 ±{run.estimate(0).margin.with_commas()} cycles each.\n")
-  }
+  format_table(rows) + never_sampled(run, unseen, "function", "functions")
+}
 
-  text
+// What follows a table that has left out this many rows.
+fn never_sampled(run: Profile, count: Int, noun: Str, plural: Str) -> Text {
+  if count == 0 { return "" }
+  "\nNever sampled: {count.with_noun(noun, plural)}, "
+    + "at 0 ±{run.estimate(0).margin.with_commas()} cycles each.\n"
 }
 
 // Deeper calls show their depth as a number, or a deep recursion would print gigabytes of spaces.
@@ -87,6 +91,26 @@ fn tree_table(run: Profile) -> Text {
   }
 
   text
+}
+
+fn listing_tables(run: Profile) -> Text {
+  listing = run.listing
+    else return "This profile was saved without lines. Run the program again to see them.\n"
+  line_table(run, listing)
+}
+
+// Functions come in the function table's order, and each one's lines by number.
+fn line_table(run: Profile, listing: Listing) -> Text {
+  var ranks = List.filled(run.tree.names.size, 0)
+  for rank, function in run.functions() { ranks[function.id] = rank }
+
+  var rows: List<List<Text>> = [headings("line")]
+  for line in listing.lines.sorted_by(line => (ranks[line.function], line.number)) {
+    name = "{run.tree.names[line.function]}:{line.number} {line.text}"
+    rows.push(time_row(run, name, line.own, line.total))
+  }
+
+  format_table(rows) + never_sampled(run, listing.unsampled_lines, "line", "lines")
 }
 
 fn difference_cells(name: Str, difference: Difference) -> List<Text> {
