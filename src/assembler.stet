@@ -1,19 +1,21 @@
 // Turns a program's text, which README.md describes, into instructions. What it accepts can't jump
 // out of a function or run past the end of one, so the machine's call stack always says whose code
 // is running.
-import ./program { FunctionId, Instruction, Op, Program, Register, register_count }
+import ./program { FunctionId, Instruction, Loop, Op, Program, Register, register_count }
 
 pub data Mistake { line_number: Int?, message: Text }
 
 // A use of a label or a function, which may be defined further down.
 type Reference { name: Text, address: Size }
 
+type Label { address: Size, line_number: Int, last_jump_back: Size? = none }
+
 // The function whose lines are being read.
 type OpenFunction {
   name: Text,
   line_number: Int,
   start: Size,
-  labels: Map<Text, Size> = Map(),
+  labels: Map<Text, Label> = Map(),
   jumps: List<Reference> = [],
 }
 
@@ -24,6 +26,7 @@ type Assembler {
   written: Text = "",
   ids: Map<Text, FunctionId> = Map(),
   starts: List<u32> = [],
+  loops: List<Loop> = [],
   calls: List<Reference> = [],
   open: OpenFunction? = none,
 }
@@ -76,20 +79,26 @@ fn Assembler.open_function(edit self, name: Str) {
 }
 
 fn Assembler.close_function(edit self) {
-  function = @open.take() else return
+  var function = @open.take() else return
   is_closed = @code[function.start..].last() is some(last) and last.op is :back | :jump
-  if not is_closed or function.labels.any((_, address) => address == @code.size) {
+  if not is_closed or function.labels.any((_, label) => label.address == @code.size) {
     message = "'{function.name}' has to end with ret or jump"
     fail Mistake { line_number: function.line_number, message }
   }
 
   for jump in function.jumps {
-    address = function.labels.get(jump.name) else {
+    edit label = function.labels.get(jump.name) else {
       message = "there's no label '{jump.name}' in '{function.name}'"
       fail Mistake { line_number: @line_numbers[jump.address], message }
     }
 
-    @code[jump.address].target = u32(address)
+    @code[jump.address].target = u32(label.address)
+    if label.address <= jump.address { label.last_jump_back = jump.address }
+  }
+
+  for name, label in function.labels {
+    last = label.last_jump_back else continue
+    @loops.push(Loop { label: name, line_number: label.line_number, first: label.address, last })
   }
 }
 
@@ -97,7 +106,7 @@ fn Assembler.add_label(edit self, name: Str) {
   @check_name(name)
   edit function = @open else fail @mistake("expected 'fn NAME' first")
   if function.labels.has(name) { fail @mistake("there's already a label '{name}'") }
-  function.labels[name] = @code.size
+  function.labels[name] = Label { address: @code.size, line_number: @line_number }
 }
 
 fn Assembler.add_instruction(edit self, mnemonic: Str, rest: Str) {
@@ -167,6 +176,7 @@ fn Assembler.finish(edit self) -> Program {
     written: @written,
     names: @ids.keys(),
     starts: @starts,
+    loops: @loops,
     entry,
   }
 }

@@ -26,6 +26,7 @@ test "operands, labels and calls are resolved" {
     written: "jlt r15, -7, top\nret\njump top\nadd\tr1,r2 , r3\ncall helper\nret\n",
     names: ["helper", "main"],
     starts: [0, 2],
+    loops: [Loop { label: "top", line_number: 3, first: 0, last: 0 }],
     entry: 1,
   }
 }
@@ -33,6 +34,25 @@ test "operands, labels and calls are resolved" {
 test "each address is in the function that it was written in" {
   program = assemble("fn a\nret\nfn main\nwork 1\nret\nfn b\nret")
   expect List.filled_by(4, address => program.function_at(address)) == [0, 1, 1, 2]
+}
+
+// Returns the loops of a program whose lines are separated by semicolons.
+fn loops_in(lines: Str) -> List<Text> {
+  program = assemble(lines.replace(";", "\n"))
+  program.loops.map(found => "{found.label} {found.line_number}-{program.line_numbers[found.last]}")
+}
+
+test "a loop reaches from its label to the last jump back, of any kind" {
+  jump = each("jump", "jeq r1, 0,", "jne r1, 0,", "jlt r1, 0,", "jge r1, 0,")
+  expect loops_in("fn main;{jump} a;a:;;work 1;jump a;{jump} a;ret") == ["a 3-7"]
+  expect loops_in("fn main;{jump} a;a:;ret") == []
+}
+
+test "each label is judged alone, in its own function" {
+  expect loops_in("fn main;a:;b:;c:;jump c;jump a") == ["a 2-6", "c 4-5"]
+  expect loops_in("fn main;a:;work 1;b:;jump a;jump b;fn f;a:;jump a")
+    == ["a 2-5", "b 4-6", "a 8-9"]
+  expect loops_in("fn main;main:;call main;ret") == []
 }
 
 test "a file from Windows is read" {

@@ -61,12 +61,17 @@ pub data Instruction {
   constant: Int = 0,
 }
 
+// A label that a jump further down goes back to. `first` is the address that it names, and `last`
+// is that of the last such jump.
+pub data Loop { label: Text, line_number: Int, first: Size, last: Size }
+
 pub data Program {
   code: List<Instruction>,
   line_numbers: List<Int>,  // of each instruction
   written: Text,            // each instruction's text on a line of its own, without its comment
   names: List<Text>,        // of each function
   starts: List<u32>,        // the address of each function
+  loops: List<Loop>,        // in the order of their labels
   entry: FunctionId,
 }
 
