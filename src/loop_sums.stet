@@ -7,7 +7,7 @@ import ./program { Loop }
 type Span { first: Size, last: Size }
 
 pub type LoopSums {
-  loops: [Loop],
+  pub readonly loops: [Loop],
 
   // For each address, one more than the last address of any loop that starts there or before.
   reach: List<Size>,

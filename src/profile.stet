@@ -63,7 +63,8 @@ pub fn measure(
   claim if succeeds { result.interval == interval and result.seed == seed }
 
   var machine = Machine(program), schedule = Schedule(interval, seed), recorder = Recorder()
-  var counter: LineCounter? = if with_lines { LineCounter(program.code.size) } else { none }
+  var counter: LineCounter? = none
+  if with_lines { counter = LineCounter(program.loops, program.code.size) }
   spec var previous = -1
   loop {
     invariant recorder.latest_stack().is_empty() or recorder.latest_stack() == machine.stack
@@ -100,7 +101,7 @@ pub fn measure(
   prove drawn().filter(cycle => cycle < machine.clock) == drawn()[..drawn().size - 1]
   tree = recorder.tree(program.names)
   listing: Listing? = if edit counter is some(lines) {
-    Listing.of(program, lines.finish())
+    Listing.of(program, lines.finish().lines)
   } else {
     none
   }
