@@ -159,7 +159,8 @@ const saved_recursive = saved_without_lines.trim_suffix("}")
   + `{"function":1,"number":7,"text":"work 10","own":20,"total":20},`
   + `{"function":1,"number":8,"text":"sub r1, r1, 1","own":2,"total":2},`
   + `{"function":1,"number":9,"text":"call countdown","own":6,"total":23},`
-  + `{"function":1,"number":11,"text":"ret","own":6,"total":6}],"unsampled_lines":1}}`
+  + `{"function":1,"number":11,"text":"ret","own":6,"total":6}],"unsampled_lines":1,`
+  + `"loops":[]}}`
 
 test "a saved profile gives the same report" with scenarios {
   with_tool(() => {
@@ -548,6 +549,303 @@ test "--lines adds nothing to a run with no samples, whether its profile is old 
     expect plain.stdout.contains(" 0 samples")
     expect run_command("run p.asm -i 1000000 --seed 1 --lines --save new.json") == plain
     expect run_command("report {each("old", "new")}.json --lines") == plain
+  })
+}
+
+const nested_loops = """
+  fn main
+    set r1, 2
+  rows:
+    set r2, 3
+  cells:
+    call\thelp   # once for each cell
+    sub r2,r2,1
+    jne r2, 0, cells
+    sub r1,  r1, 1
+    jne r1, 0, rows
+    call help
+    ret
+
+  fn help
+    rem r3, r1, 7
+    ret
+  fn unused
+    work 5
+    ret
+  """
+
+test "--lines adds the loops, each with what it calls" with scenarios {
+  with_tool(() => {
+    write_file("p.asm", nested_loops)
+    expect run_command("run p.asm --interval 1 --seed 1 --lines") == printed("""
+      196 cycles, 196 samples, answer 0 (--interval 1 --seed 1)
+
+      function    own  cycles  margin  samples   total  cycles  margin  samples
+      help      78.6%     154      ±0      154   78.6%     154      ±0      154
+      main      21.4%      42      ±0       42  100.0%     196      ±0      196
+
+      Never sampled: 1 function, at 0 ±0 cycles each.
+
+      line                       own  cycles  margin  samples  total  cycles  margin  samples
+      help:15 rem r3, r1, 7    71.4%     140      ±0      140  71.4%     140      ±0      140
+      help:16 ret               7.1%      14      ±0       14   7.1%      14      ±0       14
+      main:2 set r1, 2          0.5%       1      ±0        1   0.5%       1      ±0        1
+      main:4 set r2, 3          1.0%       2      ±0        2   1.0%       2      ±0        2
+      main:6 call help          9.2%      18      ±0       18  76.5%     150      ±0      150
+      main:7 sub r2,r2,1        3.1%       6      ±0        6   3.1%       6      ±0        6
+      main:8 jne r2, 0, cells   3.1%       6      ±0        6   3.1%       6      ±0        6
+      main:9 sub r1, r1, 1      1.0%       2      ±0        2   1.0%       2      ±0        2
+      main:10 jne r1, 0, rows   1.0%       2      ±0        2   1.0%       2      ±0        2
+      main:11 call help         1.5%       3      ±0        3  12.8%      25      ±0       25
+      main:12 ret               1.0%       2      ±0        2   1.0%       2      ±0        2
+
+      Never sampled: 2 lines, at 0 ±0 cycles each.
+
+      loop              own  cycles  margin  samples  total  cycles  margin  samples
+      main:3-10 rows  18.4%      36      ±0       36  85.7%     168      ±0      168
+      main:5-8 cells  15.3%      30      ±0       30  82.7%     162      ±0      162
+      """)
+  })
+}
+
+test "a loop that recurses from two lines counts each sample once" with scenarios {
+  with_tool(() => {
+    write_file(
+      "p.asm",
+      """
+        fn main
+          set r1, 2
+          call walk
+          ret
+        fn walk
+          jlt r1, 1, leaf
+          sub r1, r1, 1
+          set r2, 2
+        again:
+          push r2
+          call walk
+          call walk
+          pop r2
+          sub r2, r2, 1
+          jne r2, 0, again
+          add r1, r1, 1
+          ret
+        leaf:
+          work 10
+          ret
+        """,
+    )
+    expect run_command("run p.asm --interval 1 --seed 1 --tree --lines") == printed("""
+      364 cycles, 364 samples, answer 0 (--interval 1 --seed 1)
+
+      function    own  cycles  margin  samples   total  cycles  margin  samples
+      walk      98.4%     358      ±0      358   98.4%     358      ±0      358
+      main       1.6%       6      ±0        6  100.0%     364      ±0      364
+
+      call tree     own  cycles  margin  samples   total  cycles  margin  samples
+      main         1.6%       6      ±0        6  100.0%     364      ±0      364
+        walk       8.2%      30      ±0       30   98.4%     358      ±0      358
+          walk    33.0%     120      ±0      120   90.1%     328      ±0      328
+            walk  57.1%     208      ±0      208   57.1%     208      ±0      208
+
+      line                        own  cycles  margin  samples  total  cycles  margin  samples
+      walk:6 jlt r1, 1, leaf     5.8%      21      ±0       21   5.8%      21      ±0       21
+      walk:7 sub r1, r1, 1       1.4%       5      ±0        5   1.4%       5      ±0        5
+      walk:8 set r2, 2           1.4%       5      ±0        5   1.4%       5      ±0        5
+      walk:10 push r2            5.5%      20      ±0       20   5.5%      20      ±0       20
+      walk:11 call walk          8.2%      30      ±0       30  64.3%     234      ±0      234
+      walk:12 call walk          8.2%      30      ±0       30  64.3%     234      ±0      234
+      walk:13 pop r2             5.5%      20      ±0       20   5.5%      20      ±0       20
+      walk:14 sub r2, r2, 1      2.7%      10      ±0       10   2.7%      10      ±0       10
+      walk:15 jne r2, 0, again   2.7%      10      ±0       10   2.7%      10      ±0       10
+      walk:16 add r1, r1, 1      1.4%       5      ±0        5   1.4%       5      ±0        5
+      walk:17 ret                2.7%      10      ±0       10   2.7%      10      ±0       10
+      walk:19 work 10           44.0%     160      ±0      160  44.0%     160      ±0      160
+      walk:20 ret                8.8%      32      ±0       32   8.8%      32      ±0       32
+      main:2 set r1, 2           0.3%       1      ±0        1   0.3%       1      ±0        1
+      main:3 call walk           0.8%       3      ±0        3  99.2%     361      ±0      361
+      main:4 ret                 0.5%       2      ±0        2   0.5%       2      ±0        2
+
+      loop               own  cycles  margin  samples  total  cycles  margin  samples
+      walk:9-15 again  33.0%     120      ±0      120  96.7%     352      ±0      352
+      """)
+  })
+}
+
+test "loops may overlap, and equal totals go by their labels' lines" with scenarios {
+  with_tool(() => {
+    write_file(
+      "p.asm",
+      """
+        fn main
+        first:
+          add r1, r1, 1
+          jeq r1, 1, first
+        second:
+          work 4
+          jlt r1, 3, first
+          add r2, r2, 1
+          jge r2, 2, on
+          jump second
+        on:
+          call b
+          call a
+          ret
+        stuck:
+          jump stuck
+        fn b
+        zig:
+          work 5
+          jne r0, 0, zig
+          ret
+        fn a
+          work 9
+        ahead:
+          work 5
+          jne r0, 0, ahead
+          ret
+        """,
+    )
+    expect run_command("run p.asm --interval 1 --seed 1 --lines") == printed("""
+      59 cycles, 59 samples, answer 0 (--interval 1 --seed 1)
+
+      function    own  cycles  margin  samples   total  cycles  margin  samples
+      main      57.6%      34      ±0       34  100.0%      59      ±0       59
+      a         28.8%      17      ±0       17   28.8%      17      ±0       17
+      b         13.6%       8      ±0        8   13.6%       8      ±0        8
+
+      line                       own  cycles  margin  samples  total  cycles  margin  samples
+      main:3 add r1, r1, 1      5.1%       3      ±0        3   5.1%       3      ±0        3
+      main:4 jeq r1, 1, first   5.1%       3      ±0        3   5.1%       3      ±0        3
+      main:6 work 4            20.3%      12      ±0       12  20.3%      12      ±0       12
+      main:7 jlt r1, 3, first   5.1%       3      ±0        3   5.1%       3      ±0        3
+      main:8 add r2, r2, 1      3.4%       2      ±0        2   3.4%       2      ±0        2
+      main:9 jge r2, 2, on      3.4%       2      ±0        2   3.4%       2      ±0        2
+      main:10 jump second       1.7%       1      ±0        1   1.7%       1      ±0        1
+      main:12 call b            5.1%       3      ±0        3  18.6%      11      ±0       11
+      main:13 call a            5.1%       3      ±0        3  33.9%      20      ±0       20
+      main:14 ret               3.4%       2      ±0        2   3.4%       2      ±0        2
+      a:23 work 9              15.3%       9      ±0        9  15.3%       9      ±0        9
+      a:25 work 5               8.5%       5      ±0        5   8.5%       5      ±0        5
+      a:26 jne r0, 0, ahead     1.7%       1      ±0        1   1.7%       1      ±0        1
+      a:27 ret                  3.4%       2      ±0        2   3.4%       2      ±0        2
+      b:19 work 5               8.5%       5      ±0        5   8.5%       5      ±0        5
+      b:20 jne r0, 0, zig       1.7%       1      ±0        1   1.7%       1      ±0        1
+      b:21 ret                  3.4%       2      ±0        2   3.4%       2      ±0        2
+
+      Never sampled: 1 line, at 0 ±0 cycles each.
+
+      loop                own  cycles  margin  samples  total  cycles  margin  samples
+      main:2-7 first    35.6%      21      ±0       21  35.6%      21      ±0       21
+      main:5-10 second  33.9%      20      ±0       20  33.9%      20      ±0       20
+      b:18-20 zig       10.2%       6      ±0        6  10.2%       6      ±0        6
+      a:24-26 ahead     10.2%       6      ±0        6  10.2%       6      ±0        6
+      """)
+  })
+}
+
+const shared_callee_without_lines = `{"interval":1,"seed":1,"answer":0,"cycles":67,"tree":{`
+  + `"names":["main","a","b"],"nodes":[{"function":0,"depth":0,"own":8},`
+  + `{"function":1,"depth":1,"own":15},{"function":2,"depth":2,"own":22},`
+  + `{"function":2,"depth":1,"own":22}],"samples":67}}`
+
+test "a saved profile outlives its program, and compares with an older one" with scenarios {
+  with_tool(() => {
+    write_file("p.asm", nested_loops)
+    expect run_command("run p.asm --interval 5 --seed 1 --save new.json") == printed("""
+      196 cycles, 37 samples, answer 0 (--interval 5 --seed 1)
+
+      function    own  cycles  margin  samples   total  cycles  margin  samples
+      help      78.4%     154     ±46       29   78.4%     154     ±46       29
+      main      21.6%      42     ±46        8  100.0%     196     ±36       37
+
+      Never sampled: 1 function, at 0 ±36 cycles each.
+      """)
+
+    write_file("p.asm", "fn main\n  ret\n")
+    expect run_command("report new.json --lines") == printed("""
+      196 cycles, 37 samples, answer 0 (--interval 5 --seed 1)
+
+      function    own  cycles  margin  samples   total  cycles  margin  samples
+      help      78.4%     154     ±46       29   78.4%     154     ±46       29
+      main      21.6%      42     ±46        8  100.0%     196     ±36       37
+
+      Never sampled: 1 function, at 0 ±36 cycles each.
+
+      line                       own  cycles  margin  samples  total  cycles  margin  samples
+      help:15 rem r3, r1, 7    73.0%     143     ±47       27  73.0%     143     ±47       27
+      help:16 ret               5.4%      11     ±41        2   5.4%      11     ±41        2
+      main:6 call help          5.4%      11     ±41        2  67.6%     132     ±47       25
+      main:7 sub r2,r2,1        5.4%      11     ±41        2   5.4%      11     ±41        2
+      main:8 jne r2, 0, cells   8.1%      16     ±42        3   8.1%      16     ±42        3
+      main:9 sub r1, r1, 1      2.7%       5     ±39        1   2.7%       5     ±39        1
+      main:11 call help         0.0%       0     ±36        0  16.2%      32     ±45        6
+
+      Never sampled: 6 lines, at 0 ±36 cycles each.
+
+      loop              own  cycles  margin  samples  total  cycles  margin  samples
+      main:3-10 rows  21.6%      42     ±46        8  83.8%     164     ±45       31
+      main:5-8 cells  18.9%      37     ±46        7  81.1%     159     ±46       30
+      """)
+
+    write_file("old.json", shared_callee_without_lines)
+    expect run_command("compare old.json new.json") == printed("""
+      before: 67 cycles, 67 samples, answer 0 (--interval 1 --seed 1)
+      after:  196 cycles, 37 samples, answer 0 (--interval 5 --seed 1)
+
+      cycles     before  after  change  margin
+      whole run      67    196    +129      ±0  SLOWER
+
+      own cycles  before  after  change  margin
+      help             0    154    +154     ±46  SLOWER
+      b               44      0     -44      ±0  faster
+      main             8     42     +34     ±46
+      a               15      0     -15      ±0  faster
+
+      total cycles  before  after  change  margin
+      help               0    154    +154     ±46  SLOWER
+      main              67    196    +129     ±36  SLOWER
+      b                 44      0     -44      ±0  faster
+      a                 37      0     -37      ±0  faster
+      """)
+    expect run_command("report old.json --lines --tree") == printed("""
+      67 cycles, 67 samples, answer 0 (--interval 1 --seed 1)
+
+      function    own  cycles  margin  samples   total  cycles  margin  samples
+      b         65.7%      44      ±0       44   65.7%      44      ±0       44
+      a         22.4%      15      ±0       15   55.2%      37      ±0       37
+      main      11.9%       8      ±0        8  100.0%      67      ±0       67
+
+      call tree    own  cycles  margin  samples   total  cycles  margin  samples
+      main       11.9%       8      ±0        8  100.0%      67      ±0       67
+        a        22.4%      15      ±0       15   55.2%      37      ±0       37
+          b      32.8%      22      ±0       22   32.8%      22      ±0       22
+        b        32.8%      22      ±0       22   32.8%      22      ±0       22
+
+      This profile was saved without lines. Run the program again to see them.
+      """)
+  })
+}
+
+test "a profile whose loops break the bounds is refused" with scenarios {
+  with_tool(() => {
+    write_file("p.asm", nested_loops.replace("rem r3, r1, 7", "top:\njne r3, 0, top"))
+    expect run_command("run p.asm -i 1 --save good").exit_code == 0
+    saved = read_file("good") else panic("it was saved")
+
+    // help takes 21 of the run's 63 cycles.
+    good = `"function":1,"first_line":15,"last_line":16,"label":"top","own":7,"total":7`
+    for (part, changed, exit_code) in [
+      (`"total":7`, `"total":21`, 0),
+      (`"total":7`, `"total":22`, 2),
+      (`"total":7`, `"total":6`, 2),
+      (`"own":7`, `"own":8`, 2),
+      (`"own":7,"total":7`, `"own":0,"total":0`, 2),
+      (`"function":1`, `"function":3`, 2),
+    ] {
+      write_file("bad", saved.replace(good, good.replace(part, changed)))
+      expect Int(run_command("report bad --lines").exit_code) == exit_code
+    }
   })
 }
 

@@ -101,7 +101,7 @@ pub fn measure(
   prove drawn().filter(cycle => cycle < machine.clock) == drawn()[..drawn().size - 1]
   tree = recorder.tree(program.names)
   listing: Listing? = if edit counter is some(lines) {
-    Listing.of(program, lines.finish().lines)
+    Listing.of(program, lines.finish())
   } else {
     none
   }

@@ -96,7 +96,8 @@ fn tree_table(run: Profile) -> Text {
 fn listing_tables(run: Profile) -> Text {
   listing = run.listing
     else return "This profile was saved without lines. Run the program again to see them.\n"
-  line_table(run, listing)
+  text = line_table(run, listing)
+  if listing.loops.is_empty() { text } else { "{text}\n{loop_table(run, listing)}" }
 }
 
 // Functions come in the function table's order, and each one's lines by number.
@@ -111,6 +112,17 @@ fn line_table(run: Profile, listing: Listing) -> Text {
   }
 
   format_table(rows) + never_sampled(run, listing.unsampled_lines, "line", "lines")
+}
+
+// The largest total comes first, and on a tie the earlier label.
+fn loop_table(run: Profile, listing: Listing) -> Text {
+  var rows: List<List<Text>> = [headings("loop")]
+  for each in listing.loops.sorted_by(each => (-each.total, each.first_line)) {
+    name = "{run.tree.names[each.function]}:{each.first_line}-{each.last_line} {each.label}"
+    rows.push(time_row(run, name, each.own, each.total))
+  }
+
+  format_table(rows)
 }
 
 fn difference_cells(name: Str, difference: Difference) -> List<Text> {
