@@ -16,14 +16,50 @@ pub type LoopSums {
   pending: Map<Span, Int> = Map(),
   sums: List<Int>,
 }
+  claim @sums.size == @loops.size
+  claim every i in 0..@loops.size {
+    every earlier in 0..i { @loops[earlier].first <= @loops[i].first }
+  }
+  claim every each in @loops { each.last < @reach.size }
+  claim every each in @loops {
+    every address in each.first..each.last + 1 { each.last < @reach[address] }
+  }
+
+pub spec fn has_span(around: Loop, first: Int, last: Int) -> Bool {
+  around.first <= first and last <= around.last
+}
+
+spec fn sum_inside(entries: [MapEntry<Span, Int>], first: Int, last: Int) -> Int {
+  entries.sum(entry => if first <= entry.key.first and entry.key.last <= last {
+    entry.value
+  } else {
+    0
+  })
+}
+
+// All that has been added to the loop at this position.
+pub spec fn LoopSums.sum_for(self, at: Int) -> Int {
+  if not 0 <= at < @loops.size { return 0 }
+  @sums[at] + sum_inside(@pending.entry_list(), @loops[at].first, @loops[at].last)
+}
 
 pub fn LoopSums.new(loops: [Loop], code_size: Size) -> LoopSums {
   require every i in 1..loops.size { loops[i - 1].first <= loops[i].first }
   require every each in loops { each.first <= each.last < code_size }
+  claim result.loops == loops and every at in 0..loops.size { result.sum_for(at) == 0 }
 
   var reach = List<Size>(), furthest: Size = 0, started = 0
   for address in 0..code_size {
+    invariant reach.size == address and 0 <= started <= loops.size
+    invariant every each in loops[..started] { each.last < furthest }
+    invariant every each in loops {
+      every done in each.first..address { each.last < reach[done] }
+    }
+
     while started < loops.size and loops[started].first <= address {
+      invariant 0 <= started <= loops.size
+      invariant every each in loops[..started] { each.last < furthest }
+
       furthest = max(furthest, loops[started].last + 1)
       started += 1
     }
@@ -35,10 +71,23 @@ pub fn LoopSums.new(loops: [Loop], code_size: Size) -> LoopSums {
 }
 
 // Whether any one loop has both of these addresses.
-pub fn LoopSums.has_loop_around(self, first: Size, last: Size) -> Bool { last < @reach[first] }
+pub fn LoopSums.has_loop_around(self, first: Size, last: Size) -> Bool {
+  require first <= last
+  claim if not result {
+    every each in @loops { not has_span(each, first, last) }
+  }
+
+  last < @reach[first]
+}
 
 // Adds an amount to each loop that has both of these addresses.
 pub fn LoopSums.add(edit self, first: Size, last: Size, amount: Int) {
+  require first <= last
+  claim @loops == old @loops
+  claim every at, each in @loops {
+    @sum_for(at) == (old self).sum_for(at) + if has_span(each, first, last) { amount } else { 0 }
+  }
+
   if not @has_loop_around(first, last) { return }
   @pending.get_or_insert(Span { first, last }, 0) += amount
 
@@ -48,20 +97,53 @@ pub fn LoopSums.add(edit self, first: Size, last: Size, amount: Int) {
 
 // Returns the sum for each loop.
 pub fn LoopSums.finish(edit self) -> List<Int> {
+  claim result.size == old @loops.size
+  claim every at, sum in result { sum == (old self).sum_for(at) }
+
   @settle()
   @sums
 }
 
 // Goes up the program. At each loop, `by_last` has the spans that don't start above it.
 fn LoopSums.settle(edit self) {
+  claim @loops == old @loops and @reach == old @reach and @pending.is_empty()
+  claim every at, sum in @sums { sum == (old self).sum_for(at) }
+
   var waiting = @pending.entry_list(), by_last = PrefixSums(@reach.size)
   waiting.sort_by_int(entry => entry.key.first)
+  spec all = waiting
   for at, each in reverse @loops {
+    invariant waiting.is_prefix_of(all) and by_last.size() == @reach.size
+    invariant @sums.size == @loops.size and @sums[..at] == (old @sums)[..at]
+    invariant every done in at..@loops.size { @sums[done] == (old self).sum_for(done) }
+    invariant every last in 0..@reach.size {
+      by_last.sum_to(last) == sum_inside(all[waiting.size..], 0, last)
+    }
+
+    invariant every added in all[waiting.size..] {
+      at < @loops.size and @loops[at].first <= added.key.first
+    }
+
     while waiting.last() is some(entry) and entry.key.first >= each.first {
+      invariant waiting.is_prefix_of(all) and by_last.size() == @reach.size
+      invariant every last in 0..@reach.size {
+        by_last.sum_to(last) == sum_inside(all[waiting.size..], 0, last)
+      }
+
+      invariant every added in all[waiting.size..] { each.first <= added.key.first }
+
       by_last.add(entry.key.last, entry.value)
       _ = waiting.pop()
     }
 
+    prove every left in waiting { left.key.first < each.first }
+    prove sum_inside(waiting, each.first, each.last) == 0
+    prove sum_inside(all[waiting.size..], 0, each.last)
+      == sum_inside(all[waiting.size..], each.first, each.last)
+    prove sum_inside(all, each.first, each.last)
+      == sum_inside(all[waiting.size..], each.first, each.last)
+    prove sum_inside(all, each.first, each.last)
+      == sum_inside(@pending.entry_list(), each.first, each.last)
     @sums[at] += by_last.through(each.last)
   }
 
