@@ -1,7 +1,7 @@
 // The lines and loops that were sampled, with their counts and all that's needed to name them.
 import json { Json }
 import ./call_tree { CallTree }
-import ./line_counter { Tallies, Tally }
+import ./line_counter { Tallies, Trail, own_between, total_between }
 import ./program { FunctionId, Program }
 
 pub data Line { function: FunctionId, number: Int, text: Text, own: Size, total: Size }
@@ -20,15 +20,53 @@ pub data Listing { lines: List<Line>, unsampled_lines: Size, loops: List<Loop> }
 
 pub Listing is Json
 
-pub fn Listing.of(program: Program, tallies: Tallies) -> Listing {
-  (lines, loops) = (sampled_lines(program, tallies.lines), sampled_loops(program, tallies.loops))
+// Whether just the lines and loops that are in these samples are listed, each with its own counts.
+pub spec fn Listing.is_of(self, program: Program, sampled: [Trail]) -> Bool {
+  are_lines_of(@lines, program, sampled, program.code.size)
+    and @lines.size + @unsampled_lines == program.code.size
+    and are_loops_of(@loops, program.loops, sampled)
+}
+
+spec fn are_lines_of(lines: [Line], program: Program, sampled: [Trail], size: Int) -> Bool {
+  addresses = range_list(0, size).filter(address => total_between(sampled, address, address) > 0)
+  lines.size == addresses.size and every at, address in addresses {
+    lines[at].number == program.line_numbers.get(address)
+      and lines[at].own == own_between(sampled, address, address)
+      and lines[at].total == total_between(sampled, address, address)
+  }
+}
+
+spec fn are_loops_of(loops: [Loop], all: [program.Loop], sampled: [Trail]) -> Bool {
+  seen = all.filter(each => total_between(sampled, each.first, each.last) > 0)
+  loops.size == seen.size and every at, each in seen {
+    loops[at].first_line == each.line_number
+      and loops[at].own == own_between(sampled, each.first, each.last)
+      and loops[at].total == total_between(sampled, each.first, each.last)
+  }
+}
+
+pub fn Listing.of(program: Program, tallies: Tallies, sampled: ProofOnly<List<Trail>>) -> Listing {
+  proved require tallies.lines.size == program.code.size, tallies.are_of(program.loops, sampled)
+  claim result.is_of(program, sampled)
+
+  (lines, loops) =
+    (sampled_lines(program, tallies, sampled), sampled_loops(program, tallies, sampled))
   Listing { lines, unsampled_lines: tallies.lines.size - lines.size, loops }
 }
 
-fn sampled_lines(program: Program, tallies: [Tally]) -> List<Line> {
+fn sampled_lines(
+  program: Program,
+  tallies: Tallies,
+  sampled: ProofOnly<List<Trail>>,
+) -> List<Line> {
+  proved require tallies.are_of(program.loops, sampled)
+  claim are_lines_of(result, program, sampled, tallies.lines.size)
+
   written = program.written.lines()
   var lines = List<Line>()
-  for address, tally in tallies {
+  for address, tally in tallies.lines {
+    invariant are_lines_of(lines, program, sampled, address)
+
     if tally.total == 0 { continue }
     lines.push(Line {
       function: program.function_at(address),
@@ -42,9 +80,18 @@ fn sampled_lines(program: Program, tallies: [Tally]) -> List<Line> {
   lines
 }
 
-fn sampled_loops(program: Program, tallies: [Tally]) -> List<Loop> {
+fn sampled_loops(
+  program: Program,
+  tallies: Tallies,
+  sampled: ProofOnly<List<Trail>>,
+) -> List<Loop> {
+  proved require tallies.are_of(program.loops, sampled)
+  claim are_loops_of(result, program.loops, sampled)
+
   var loops = List<Loop>()
-  for at, tally in tallies {
+  for at, tally in tallies.loops {
+    invariant are_loops_of(loops, program.loops[..at], sampled)
+
     if tally.total == 0 { continue }
     found = program.loops[at]
     loops.push(Loop {

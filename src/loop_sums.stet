@@ -70,25 +70,22 @@ pub fn LoopSums.new(loops: [Loop], code_size: Size) -> LoopSums {
   LoopSums { loops, reach, sums: List.filled(loops.size, 0) }
 }
 
-// Whether any one loop has both of these addresses.
-pub fn LoopSums.has_loop_around(self, first: Size, last: Size) -> Bool {
-  require first <= last
-  claim if not result {
-    every each in @loops { not has_span(each, first, last) }
-  }
+pub fn LoopSums.is_in_loop(self, address: Int) -> Bool {
+  claim result or every each in @loops { not has_span(each, address, address) }
 
-  last < @reach[first]
+  @reach.get(address) is some(end) and address < end
 }
 
 // Adds an amount to each loop that has both of these addresses.
 pub fn LoopSums.add(edit self, first: Size, last: Size, amount: Int) {
   require first <= last
   claim @loops == old @loops
+  claim every address: Int { @is_in_loop(address) == (old self).is_in_loop(address) }
   claim every at, each in @loops {
     @sum_for(at) == (old self).sum_for(at) + if has_span(each, first, last) { amount } else { 0 }
   }
 
-  if not @has_loop_around(first, last) { return }
+  if last >= @reach[first] { return }  // No loop has both.
   @pending.get_or_insert(Span { first, last }, 0) += amount
 
   // A batch as large as the program is worth a pass over it, and keeps memory from growing.

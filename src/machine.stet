@@ -91,6 +91,7 @@ pub fn Machine.run_to(edit self, cycle: Int) {
 
   // The calls that it says were kept are still the same.
   claim @kept_depth <= @stack.size and @stack[..@kept_depth].is_prefix_of(old @stack)
+  claim @return_addresses.first_items(max(@kept_depth - 1, 0)).is_prefix_of(old @return_addresses)
 
   code = @program.code[..]
   stop = min(cycle, max_cycles)

@@ -160,6 +160,12 @@ pub spec fn stack_in(program: Program, cycle: Int) -> [FunctionId] {
   start(program).run_to(program, cycle).stack
 }
 
+// The address of each of those calls but main's, and then of the instruction that's running.
+pub spec fn trail_in(program: Program, cycle: Int) -> [Int] {
+  state = start(program).run_to(program, cycle)
+  state.return_addresses.map(next => next - 1) + [state.address]
+}
+
 // Some function is running in each cycle that the run is said to take, and in no other.
 pub proof fn every_cycle_has_a_stack(program: Program, cycle: Int) {
   require end_of(program).has_ended(), 0 <= cycle <= cycle_limit

@@ -5,7 +5,7 @@ import ./estimate { Estimate, estimate }
 import ./line_counter { LineCounter }
 import ./listing { Listing }
 import ./machine { Cycles, Machine }
-import ./plain_machine { cycle_limit, end_of, stack_in, start }
+import ./plain_machine { cycle_limit, end_of, stack_in, start, trail_in }
 import ./program { Program }
 import ./recorder { Recorder }
 import ./schedule { Interval, Schedule }
@@ -59,6 +59,13 @@ pub fn measure(
     is_tree_of(result.tree.nodes, sampled) and result.tree.samples == sampled.size
   }
 
+  // The lines and loops are counted from those same cycles, if they're asked for.
+  claim if succeeds { (result.listing is not none) == with_lines }
+  claim if succeeds and result.listing is some(listing) {
+    sampled = drawn().filter(cycle => cycle < result.cycles).map(cycle => trail_in(program, cycle))
+    listing.is_of(program, sampled)
+  }
+
   claim if succeeds { result.tree.names == program.names }
   claim if succeeds { result.interval == interval and result.seed == seed }
 
@@ -75,6 +82,13 @@ pub fn measure(
     invariant drawn().all_distinct(cycle => cycle)
     invariant every cycle in drawn() { 0 <= cycle <= previous }
     invariant recorder.sampled == drawn().map(cycle => stack_in(program, cycle))
+    invariant (counter is not none) == with_lines
+    invariant if counter is some(lines) {
+      lines.is_for(program.loops, program.code.size)
+        and lines.is_right()
+        and lines.calls == machine.return_addresses.map(next => Int(next) - 1)
+        and lines.sampled == drawn().map(cycle => trail_in(program, cycle))
+    }
 
     cycle = schedule.next_cycle()
     spec stop = min(cycle, cycle_limit)
@@ -101,7 +115,8 @@ pub fn measure(
   prove drawn().filter(cycle => cycle < machine.clock) == drawn()[..drawn().size - 1]
   tree = recorder.tree(program.names)
   listing: Listing? = if edit counter is some(lines) {
-    Listing.of(program, lines.finish())
+    sampled = lines.sampled
+    Listing.of(program, lines.finish(), sampled)
   } else {
     none
   }
