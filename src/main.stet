@@ -39,6 +39,8 @@ table Trouble | exit_code: u8 {
 data Failure { trouble: Trouble, message: Text }
 
 fn measure_file(file: cli.File, options: RunOptions) -> Profile {
+  claim if succeeds and (options.lines or options.save is not none) { result.listing is not none }
+
   text = io.read_text(file.path()) catch e { fail Failure { trouble: :bad_input, message: "{e}" } }
   program = assembler.assemble(text) catch mistake {
     line = if mistake.line_number is some(number) { ":{number}" } else { "" }
@@ -60,6 +62,12 @@ fn run(file: cli.File, options: RunOptions) -> u8 {
     any io.is_same_file(program, out) returned is_same {
       not is_same and identical(program, file.path()) and identical(written, some(out))
     }
+  }
+
+  // What's saved always has its lines, and a new run is never said to have been saved without them.
+  claim before save(_, saved) { saved.listing is not none }
+  claim before report.single_run(reported, _, with_lines) {
+    not with_lines or reported.listing is not none
   }
 
   claim never uses files except [files.read, io.save_or_print]

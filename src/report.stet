@@ -26,14 +26,21 @@ fn time_cells(run: Profile, hits: Int) -> List<Text> {
 }
 
 pub fn single_run(run: Profile, with_tree: Bool, with_lines: Bool = false) -> Text {
+  // Everything above the lines and loops is the same with or without them.
+  claim result.starts_with(without_lines(run, with_tree))
+  claim if not with_lines or run.tree.samples == 0 { result == without_lines(run, with_tree) }
+
+  text = without_lines(run, with_tree)
+  if with_lines and run.tree.samples > 0 { "{text}\n{listing_tables(run)}" } else { text }
+}
+
+fn without_lines(run: Profile, with_tree: Bool) -> Text {
   if run.tree.samples == 0 {
     return "{summary(run)}\n\nThe run ended before its first sample. Try a smaller --interval.\n"
   }
 
-  var text = "{summary(run)}\n\n{function_table(run)}"
-  if with_tree { text.add("\n{tree_table(run)}") }
-  if with_lines { text.add("\n{listing_tables(run)}") }
-  text
+  text = "{summary(run)}\n\n{function_table(run)}"
+  if with_tree { "{text}\n{tree_table(run)}" } else { text }
 }
 
 fn headings(title: Str) -> List<Text> {
