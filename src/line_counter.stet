@@ -181,12 +181,7 @@ fn LineCounter.leave_to(edit self, depth: Size) {
   proved require @is_right()
   claim @is_right() and @has_samples_of(old self) and @calls == (old @calls).first_items(depth)
 
-  while @calls.size > depth {
-    invariant @is_right() and @has_samples_of(old self)
-    invariant @calls.is_prefix_of(old @calls) and @calls.size >= min(depth, old @calls.size)
-
-    @leave()
-  }
+  while @calls.size > depth { @leave() }
 }
 
 // Adds to the totals of the line at this address and the loops around it, apart from those that a

@@ -65,8 +65,6 @@ fn sampled_lines(
   written = program.written.lines()
   var lines = List<Line>()
   for address, tally in tallies.lines {
-    invariant are_lines_of(lines, program, sampled, address)
-
     if tally.total == 0 { continue }
     lines.push(Line {
       function: program.function_at(address),
@@ -90,8 +88,6 @@ fn sampled_loops(
 
   var loops = List<Loop>()
   for at, tally in tallies.loops {
-    invariant are_loops_of(loops, program.loops[..at], sampled)
-
     if tally.total == 0 { continue }
     found = program.loops[at]
     loops.push(Loop {

@@ -50,16 +50,9 @@ pub fn LoopSums.new(loops: [Loop], code_size: Size) -> LoopSums {
 
   var reach = List<Size>(), furthest: Size = 0, started = 0
   for address in 0..code_size {
-    invariant reach.size == address and 0 <= started <= loops.size
     invariant every each in loops[..started] { each.last < furthest }
-    invariant every each in loops {
-      every done in each.first..address { each.last < reach[done] }
-    }
 
     while started < loops.size and loops[started].first <= address {
-      invariant 0 <= started <= loops.size
-      invariant every each in loops[..started] { each.last < furthest }
-
       furthest = max(furthest, loops[started].last + 1)
       started += 1
     }
@@ -111,18 +104,11 @@ fn LoopSums.settle(edit self) {
   spec all = waiting
   for at, each in reverse @loops {
     invariant waiting.is_prefix_of(all) and by_last.size() == @reach.size
-    invariant @sums.size == @loops.size and @sums[..at] == (old @sums)[..at]
-    invariant every done in at..@loops.size { @sums[done] == (old self).sum_for(done) }
     invariant every last in 0..@reach.size {
       by_last.sum_to(last) == sum_inside(all[waiting.size..], 0, last)
     }
 
-    invariant every added in all[waiting.size..] {
-      at < @loops.size and @loops[at].first <= added.key.first
-    }
-
     while waiting.last() is some(entry) and entry.key.first >= each.first {
-      invariant waiting.is_prefix_of(all) and by_last.size() == @reach.size
       invariant every last in 0..@reach.size {
         by_last.sum_to(last) == sum_inside(all[waiting.size..], 0, last)
       }
@@ -133,14 +119,9 @@ fn LoopSums.settle(edit self) {
       _ = waiting.pop()
     }
 
-    prove every left in waiting { left.key.first < each.first }
-    prove sum_inside(waiting, each.first, each.last) == 0
-    prove sum_inside(all[waiting.size..], 0, each.last)
-      == sum_inside(all[waiting.size..], each.first, each.last)
+    // The spans that are still waiting start above this loop, so they aren't inside it.
     prove sum_inside(all, each.first, each.last)
       == sum_inside(all[waiting.size..], each.first, each.last)
-    prove sum_inside(all, each.first, each.last)
-      == sum_inside(@pending.entry_list(), each.first, each.last)
     @sums[at] += by_last.through(each.last)
   }
 

@@ -113,6 +113,7 @@ fn refuse_same_file(program: Path, out: Path) {
 fn as_saved(measured: Profile) -> Text { json.encode(measured) + "\n" }
 
 fn save(out: Path, measured: Profile) {
+  claim if fails failure { failure.trouble == :lost_output }
   claim if succeeds {
     io.save_or_print never failed and io.write_stdout never failed
   }

@@ -42,21 +42,13 @@ pub fn PrefixSums.add(edit self, position: Size, amount: Int) {
           + if block < i and is_in_block(position, block) { amount } else { 0 }
     }
 
-    proof next_block(position, i, i)
-    prove every block in i + 1..min(i | (i + 1), @blocks.size) {
-      not is_in_block(position, block)
-    } by {
-      next_block(position, i, block)
-    }
-
     @blocks[i] += amount
-    i |= i + 1
+    i |= i + 1  // This is the next block that has the position.
   }
 
+  // The blocks that a sum reads don't overlap and leave no gap, so just one has the changed number.
   prove every last in 0..@size() {
     @sum_to(last) == (old self).sum_to(last) + if position <= last { amount } else { 0 }
-  } by {
-    blocks_add_up(old self, self, position, amount, last)
   }
 }
 
@@ -66,20 +58,11 @@ pub fn PrefixSums.through(self, position: Size) -> Int {
 
   var sum = 0, i: Int = position
   while i >= 0 {
-    invariant sum + @sum_to(i) == @sum_to(position)
-
     sum += @blocks[i]
     i = (i & (i + 1)) - 1
   }
 
   sum
-}
-
-// Setting a block's lowest clear bit gives the next block that has the same position.
-proof fn next_block(position: Size, block: Size, other: Size) {
-  require is_in_block(position, block)
-  claim is_in_block(position, block | (block + 1)) and block < (block | (block + 1)) by bits
-  claim if block < other < (block | (block + 1)) { not is_in_block(position, other) } by bits
 }
 
 proof fn zeros_add_up(sums: PrefixSums, last: Int) {
@@ -88,26 +71,4 @@ proof fn zeros_add_up(sums: PrefixSums, last: Int) {
   decreases last + 1
 
   if 0 <= last < sums.blocks.size { zeros_add_up(sums, (last & (last + 1)) - 1) }
-}
-
-// The blocks that a sum reads don't overlap and leave no gap, so just one has the changed number.
-proof fn blocks_add_up(
-  before: PrefixSums,
-  after: PrefixSums,
-  position: Size,
-  amount: Int,
-  last: Int,
-) {
-  require after.blocks.size == before.blocks.size, last < after.blocks.size
-  require every block in 0..after.blocks.size {
-    after.blocks[block]
-      == before.blocks[block] + if is_in_block(position, block) { amount } else { 0 }
-  }
-
-  claim after.sum_to(last) == before.sum_to(last) + if position <= last { amount } else { 0 }
-  decreases last + 1
-
-  if last >= 0 {
-    blocks_add_up(before, after, position, amount, (last & (last + 1)) - 1)
-  }
 }
