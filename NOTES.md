@@ -1,13 +1,17 @@
 # Notes
 
 ## Open questions about the spec
-None.
+- **Should `--fail-over` fail on growth that's within its margin?** Its ticket calls any growth of
+  more than PERCENT too slow, but SPEC.md and rule 3 never call such a difference a slowdown. The
+  rule is kept, so a function also has to be marked `SLOWER`. Otherwise noise would fail the build
+  of an unchanged program. The price is that real growth within the margin passes.
 
 ## Rules that must always hold
 1. The functions' own sample counts add up to the samples taken.
 2. A recursive function counts only once per sample in its total.
 3. A difference that exceeds its stated margin is always marked, and no other is, not even one that
-   equals it. So a smaller one is never called a slowdown.
+   equals it. So a smaller one is never called a slowdown, and `--fail-over` names only what's
+   marked.
 4. Periodic work can't hide: every cycle is as likely to be sampled as any other.
 5. A sample is charged to the calls that were really running in its cycle, and being sampled
    doesn't change what a program does.
@@ -20,6 +24,10 @@ None.
 11. `--lines` only adds to the end of a report. Everything above it is the same with or without it.
 12. A sample 100,000 calls deep costs about as much as a shallow one. What lines and loops add to
     memory and to a saved profile doesn't keep growing with the number of samples.
+13. `--fail-over` only adds to the end of a comparison. Everything above is the same with or without
+    it.
+14. Once a comparison has been printed, the exit code is 4 exactly when its last line names
+    something.
 
 ## Other rules that a user would notice
 - Without `--seed`, each run gets a new seed, which its report shows.
@@ -56,4 +64,12 @@ None.
   tables of functions.
 - The whole run's cycles are counted exactly, so any change in them is marked.
 - Runs with different intervals or answers can be compared. Different answers are pointed out.
-- `compare` exits with 0 whether or not anything got slower.
+- Without `--fail-over`, `compare` exits with 0 whether or not anything got slower.
+- `--fail-over` takes a whole percentage from 0 to 999. It judges the whole run, even if neither run
+  has a sample, and the total cycles of each function that's in both programs, sampled or not.
+- Something is too slow if it's marked `SLOWER` and grew by more than that percentage, unrounded, of
+  its cycles before. Growth from 0 is more than any percentage. The cycles are those in the table,
+  and the margin isn't taken off the growth.
+- `--fail-over` adds an empty line, and one that names what's too slow or says that nothing is. The
+  whole run comes first, and then the functions in the order of the table of total cycles.
+- A profile that can't be read, lost output and a closed pipe give 2, 3 and 141, and never 4.
