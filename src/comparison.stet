@@ -45,6 +45,14 @@ pub proof fn noise_could_be_no_change(difference: Difference) {
   prove is_within(lowest, before) and is_within(lowest, after)
 }
 
+pub type Percent = Int where 0 <= it <= 999
+
+// Growth within the margin is never a slowdown, however large a percentage it is. Otherwise one
+// stray sample of a small function would fail a build.
+pub fn Difference.is_too_slow(self, limit: Percent) -> Bool {
+  @verdict() == :slower and 100 * @change() > limit * @before.cycles
+}
+
 // The machine counts a run's cycles, so these have no error.
 pub fn whole_run(before: Profile, after: Profile) -> Difference {
   claim result.change() == after.cycles - before.cycles and result.margin() == 0
@@ -55,7 +63,10 @@ pub fn whole_run(before: Profile, after: Profile) -> Difference {
   }
 }
 
-pub data Row { name: Text, own: Difference, total: Difference }
+pub data Row { name: Text, own: Difference, total: Difference, is_in_both: Bool }
+
+// A function that was added or removed isn't judged, since its time shows in its callers.
+pub fn Row.is_too_slow(self, limit: Percent) -> Bool { @is_in_both and @total.is_too_slow(limit) }
 
 spec fn is_estimate_of(time: Estimate, hits: Int, run: Profile) -> Bool {
   0 <= hits <= run.tree.samples and time == estimate(hits, run.tree.samples, run.cycles)
@@ -107,6 +118,7 @@ pub fn functions(before: Profile, after: Profile) -> List<Row> {
       name,
       own: Difference { before: was.own, after: now.own },
       total: Difference { before: was.total, after: now.total },
+      is_in_both: earlier.has(name) and later.has(name),
     })
   }
 
