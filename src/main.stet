@@ -4,15 +4,17 @@ import io
 import json
 import system
 import ./assembler
+import ./comparison { Percent }
 import ./profile { Profile }
 import ./report
 import ./schedule { Interval }
 
 // Samples a program for an invented machine at random moments, and reports where its cycles go.
 type Command =
-  | run(program: cli.File, RunOptions)          // run a program and print its profile
-  | report(profile: cli.File, ReportOptions)    // print a saved profile
-  | compare(before: cli.File, after: cli.File)  // mark the differences between two saved profiles
+  | run(program: cli.File, RunOptions)        // run a program and print its profile
+  | report(profile: cli.File, ReportOptions)  // print a saved profile
+  // mark the differences between two saved profiles
+  | compare(before: cli.File, after: cli.File, CompareOptions)
 
 data RunOptions {
   interval: Interval = 1000,  // the average number of cycles between samples
@@ -27,8 +29,13 @@ data ReportOptions {
   lines: Bool,  // also print the lines and loops
 }
 
+data CompareOptions {
+  fail_over: Percent?,  // exit with 4 if anything is slower by more than this
+}
+
 Command is cli.Cli
 RunOptions is cli.Cli { interval as "-i --interval CYCLES" }
+CompareOptions is cli.Cli { fail_over as "--fail-over PERCENT" }
 
 table Trouble | exit_code: u8 {
   bad_program | 1
@@ -137,6 +144,18 @@ fn load(file: cli.File) -> Profile {
   }
 }
 
+// Returns the exit code.
+fn compare(before: Profile, after: Profile, options: CompareOptions) -> u8 {
+  limit = options.fail_over else {
+    print(report.differences(before, after))
+    return 0
+  }
+
+  judged = report.judged_differences(before, after, limit)
+  print(judged.text)
+  if judged.too_slow.is_empty() { 0 } else { 4 }
+}
+
 fn incomplete_output(cause: io.Error) -> Failure {
   Failure { trouble: :lost_output, message: "the output is incomplete: {cause}" }
 }
@@ -163,7 +182,7 @@ fn perform(command: Command) -> u8 {
   match command {
     :run(file, options) => return run(file, options)
     :report(file, options) => print(report.single_run(load(file), options.tree, options.lines))
-    :compare(before, after) => print(report.differences(load(before), load(after)))
+    :compare(before, after, options) => return compare(load(before), load(after), options)
   }
 
   0

@@ -1,6 +1,6 @@
 // Lays out what was measured as text.
 import unicode { Align }
-import ./comparison { Difference }
+import ./comparison { Difference, Percent, Row }
 import ./listing { Listing }
 import ./profile { Profile }
 
@@ -161,13 +161,17 @@ fn difference_cells(name: Str, difference: Difference) -> List<Text> {
   cells
 }
 
-// The largest changes come first.
+// Equal changes stay in the order that they were given.
+fn largest_first(differences: [(Text, Difference)]) -> List<(Text, Difference)> {
+  differences.sorted_by(((_, each)) => -each.change().abs())
+}
+
 fn difference_table(title: Str, differences: [(Text, Difference)]) -> Text {
   // Headings alone would read as if nothing had changed.
   proved require not differences.is_empty()
 
   var rows: List<List<Text>> = [[title, "before", "after", "change", "margin"]]
-  for (name, difference) in differences.sorted_by(((_, each)) => -each.change().abs()) {
+  for (name, difference) in largest_first(differences) {
     rows.push(difference_cells(name, difference))
   }
 
@@ -175,11 +179,14 @@ fn difference_table(title: Str, differences: [(Text, Difference)]) -> Text {
 }
 
 pub fn differences(before: Profile, after: Profile) -> Text {
+  comparison_text(before, after, comparison.functions(before, after))
+}
+
+fn comparison_text(before: Profile, after: Profile, rows: [Row]) -> Text {
   var text = "before: {summary(before)}\nafter:  {summary(after)}\n"
   if before.answer != after.answer { text.add("The two runs gave different answers.\n") }
   text.add("\n{difference_table("cycles", [("whole run", comparison.whole_run(before, after))])}")
 
-  rows = comparison.functions(before, after)
   if rows.is_empty() {
     text.add("\nNeither run has a sample, so no functions can be compared. ")
     text.add("Try a smaller --interval.\n")
@@ -189,4 +196,26 @@ pub fn differences(before: Profile, after: Profile) -> Text {
   text.add("\n{difference_table("own cycles", rows.map(row => (row.name, row.own)))}")
   text.add("\n{difference_table("total cycles", rows.map(row => (row.name, row.total)))}")
   text
+}
+
+// A comparison, and the names that its last line gives as too slow.
+pub data Judged { text: Text, too_slow: List<Text> }
+
+pub fn judged_differences(before: Profile, after: Profile, limit: Percent) -> Judged {
+  rows = comparison.functions(before, after)
+  too_slow = too_slow_names(comparison.whole_run(before, after), rows, limit)
+  Judged { text: "{comparison_text(before, after, rows)}\n{last_line(too_slow, limit)}", too_slow }
+}
+
+// The whole run comes first, and then the functions in the order of the table of total cycles.
+fn too_slow_names(whole_run: Difference, rows: [Row], limit: Percent) -> List<Text> {
+  totals = rows.filter(row => row.is_too_slow(limit)).map(row => (row.name, row.total))
+  var names = largest_first(totals).map(((name, _)) => name)
+  if whole_run.is_too_slow(limit) { names.insert(0, "whole run") }
+  names
+}
+
+fn last_line(too_slow: [Text], limit: Percent) -> Text {
+  if too_slow.is_empty() { return "No slowdown of more than {limit}% was found.\n" }
+  "Slower by more than {limit}%: {too_slow.join(", ")}.\n"
 }
