@@ -90,6 +90,17 @@ timeout 50 "$PROGRAM" compare before.json after.json > out
 test "$(grep -cE '^f777 .*SLOWER$' out)" = 2
 test "$(grep -cE '^f[0-9]+ .*(SLOWER|faster)$' out)" = 2
 
+# Noise makes thousands of the others grow by more than 10%, and none of them is named.
+code=0
+timeout 50 "$PROGRAM" compare before.json after.json --fail-over 10 > judged || code=$?
+test "$code" = 4
+printf '\nSlower by more than 10%%: f777.\n' | cat out - | cmp - judged
+
+# A reader that leaves early gives 141, and not 4.
+{ timeout 50 "$PROGRAM" compare before.json after.json --fail-over 10 || echo $? > code; } \
+  | head -n 1 > out
+test "$(cat code)" = 141
+
 # A failed save still gives the whole report, which is far more than a pipe holds. A reader that
 # leaves after one line hides neither the complaint nor the exit code.
 run_unsaved() {

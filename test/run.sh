@@ -22,6 +22,13 @@ printf 'fn main\n work 998\n ret\n' > short.asm
 expect_exit 0 run short.asm --interval 1
 expect_line out '^main +100.0% +1,000 +±0 '
 
+printf 'fn main\n work 1099\n ret\n' > longer.asm
+expect_exit 0 run short.asm --interval 1 --save short.json
+expect_exit 0 run longer.asm --interval 1 --save longer.json
+expect_exit 0 compare short.json longer.json --fail-over 11
+expect_exit 4 compare short.json longer.json --fail-over 10
+expect_line out '^Slower by more than 10%: whole run, main\.$'
+
 # Every write to /dev/full fails, on the systems that have it.
 if [ -w /dev/full ]; then
   code=0
@@ -33,6 +40,11 @@ if [ -w /dev/full ]; then
   "$PROGRAM" run short.asm --save missing/p.json > /dev/full 2> err || code=$?
   test "$code" = 3
   expect_line err "the profile wasn't saved"
+  expect_line err 'the output is incomplete'
+
+  code=0
+  "$PROGRAM" compare short.json longer.json --fail-over 10 > /dev/full 2> err || code=$?
+  test "$code" = 3
   expect_line err 'the output is incomplete'
 fi
 
