@@ -50,12 +50,40 @@ pub type Percent = Int where 0 <= it <= 999
 // Growth within the margin is never a slowdown, however large a percentage it is. Otherwise one
 // stray sample of a small function would fail a build.
 pub fn Difference.is_too_slow(self, limit: Percent) -> Bool {
+  claim result == @exceeds(limit)
+
   @verdict() == :slower and 100 * @change() > limit * @before.cycles
+}
+
+// Whether it grew by more than this percentage, and by more than the two margins.
+pub spec fn Difference.exceeds(self, limit: Int) -> Bool {
+  100 * @after.cycles > (100 + limit) * @before.cycles
+    and @after.cycles - @after.margin > @before.cycles + @before.margin
+}
+
+// No build is failed by something that didn't get slower, as long as each run's true time is within
+// its own margin.
+pub proof fn too_slow_is_slower(
+  difference: Difference,
+  limit: Percent,
+  true_before: Int,
+  true_after: Int,
+) {
+  require is_within(true_before, difference.before), is_within(true_after, difference.after)
+  claim if difference.is_too_slow(limit) { true_after > true_before }
+}
+
+// The margin excuses nothing that was counted exactly.
+pub proof fn exact_growth_is_caught(difference: Difference, limit: Percent) {
+  require difference.margin() == 0
+  claim difference.is_too_slow(limit)
+    == (100 * difference.after.cycles > (100 + limit) * difference.before.cycles)
 }
 
 // The machine counts a run's cycles, so these have no error.
 pub fn whole_run(before: Profile, after: Profile) -> Difference {
   claim result.change() == after.cycles - before.cycles and result.margin() == 0
+  claim result.before.cycles == before.cycles
 
   Difference {
     before: Estimate { cycles: before.cycles, margin: 0 },
@@ -90,6 +118,10 @@ pub fn functions(before: Profile, after: Profile) -> List<Row> {
   claim every row in result {
     are_times_of(row.own.before, row.total.before, row.name, before)
       and are_times_of(row.own.after, row.total.after, row.name, after)
+  }
+
+  claim every row in result {
+    row.is_in_both == (before.tree.names.has(row.name) and after.tree.names.has(row.name))
   }
 
   claim every name: Text {
@@ -133,6 +165,7 @@ const absent = Times { own: no_time, total: no_time, is_sampled: false }
 
 fn times_by_name(run: Profile) -> Map<Text, Times> {
   claim every name in run.tree.names { result.has(name) }
+  claim every name, _ in result { run.tree.names.has(name) }
   claim (run.tree.samples > 0) == any name in run.tree.names { was_sampled(name, run) }
   claim every name, times in result {
     are_times_of(times.own, times.total, name, run) and times.is_sampled == was_sampled(name, run)

@@ -146,6 +146,17 @@ fn load(file: cli.File) -> Profile {
 
 // Returns the exit code.
 fn compare(before: Profile, after: Profile, options: CompareOptions) -> u8 {
+  claim if succeeds and options.fail_over is none {
+    result == 0 and io.printed() == report.differences(before, after).bytes
+  }
+
+  // The exit code goes by the very comparison that was printed.
+  claim if succeeds and options.fail_over is some(percent) {
+    expected = report.judged_differences(before, after, percent)
+    io.printed() == expected.text.bytes
+      and result == if expected.too_slow.is_empty() { 0 } else { 4 }
+  }
+
   limit = options.fail_over else {
     print(report.differences(before, after))
     return 0
@@ -192,6 +203,9 @@ fn main() -> u8 {
   // A failed save is never passed over, whatever else goes wrong.
   claim after save failed _ { io.report called }
   claim if save failed _ { result == 3 }
+
+  // Only a comparison that was printed gives 4, and nothing hides that it did.
+  claim (result == 4) == (compare returned 4)
 
   command = cli.read<Command>("jitter") catch e { return cli.report(e) }
   perform(command) catch failure { complain(failure) }

@@ -198,10 +198,29 @@ fn comparison_text(before: Profile, after: Profile, rows: [Row]) -> Text {
   text
 }
 
+// Whether these name all that's too slow, and nothing else.
+spec fn are_too_slow(names: [Text], whole_run: Difference, rows: [Row], limit: Int) -> Bool {
+  every name: Text {
+    names.has(name)
+      == ((name == "whole run" and whole_run.exceeds(limit)) or any row in rows {
+        row.name == name and row.is_in_both and row.total.exceeds(limit)
+      })
+  }
+}
+
 // A comparison, and the names that its last line gives as too slow.
 pub data Judged { text: Text, too_slow: List<Text> }
 
 pub fn judged_differences(before: Profile, after: Profile, limit: Percent) -> Judged {
+  // Everything above the empty line and the last is the plain comparison.
+  claim result.text == "{differences(before, after)}\n{last_line(result.too_slow, limit)}"
+  claim are_too_slow(
+    result.too_slow,
+    comparison.whole_run(before, after),
+    comparison.functions(before, after),
+    limit,
+  )
+
   rows = comparison.functions(before, after)
   too_slow = too_slow_names(comparison.whole_run(before, after), rows, limit)
   Judged { text: "{comparison_text(before, after, rows)}\n{last_line(too_slow, limit)}", too_slow }
@@ -209,6 +228,8 @@ pub fn judged_differences(before: Profile, after: Profile, limit: Percent) -> Ju
 
 // The whole run comes first, and then the functions in the order of the table of total cycles.
 fn too_slow_names(whole_run: Difference, rows: [Row], limit: Percent) -> List<Text> {
+  claim are_too_slow(result, whole_run, rows, limit)
+
   totals = rows.filter(row => row.is_too_slow(limit)).map(row => (row.name, row.total))
   var names = largest_first(totals).map(((name, _)) => name)
   if whole_run.is_too_slow(limit) { names.insert(0, "whole run") }
@@ -216,6 +237,8 @@ fn too_slow_names(whole_run: Difference, rows: [Row], limit: Percent) -> List<Te
 }
 
 fn last_line(too_slow: [Text], limit: Percent) -> Text {
+  claim result.starts_with("Slower by ") == not too_slow.is_empty()
+
   if too_slow.is_empty() { return "No slowdown of more than {limit}% was found.\n" }
   "Slower by more than {limit}%: {too_slow.join(", ")}.\n"
 }
