@@ -5,6 +5,9 @@
   more than PERCENT too slow, but SPEC.md and rule 3 never call such a difference a slowdown. The
   rule is kept, so a function also has to be marked `SLOWER`. Otherwise noise would fail the build
   of an unchanged program. The price is that real growth within the margin passes.
+- **Should the percentage allow for the margin too?** As the ticket says, it's taken from the
+  table's figures. So a real but small slowdown can be named, above all if the earlier run has no
+  sample of the function: `main` at 0 ±67 and then exactly 70 is growth from 0, though it took 67.
 
 ## Rules that must always hold
 1. The functions' own sample counts add up to the samples taken.
