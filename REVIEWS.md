@@ -76,3 +76,64 @@ The first three were tried with `--fail-over 10`, and README.md warns of each.
   four at once while the file was being read. Reading a program or a profile from a pipe.
 - A run of 10^15 cycles and one of a cycle more, a program with a million loops, malformed programs,
   and odd values for each option.
+
+## 2027-01-06, a second review, at e48976f
+
+This looked where the review above didn't, and its findings still stand. It found one more bug,
+which loses data but takes an unlikely step. No wrong count or mark was found, and no panic.
+
+### Bug: `--save` overwrites the program, if its path becomes a link to it during the run
+
+Input: the run takes over a second, and the link is made while it's going.
+
+    printf 'fn main\nwork 50000000000\nret\n' > slow.asm
+    tmp/jitter run slow.asm --save out.json &
+    sleep 0.3
+    ln -s slow.asm out.json
+    wait $!
+
+Right answer: slow.asm is unchanged, since NOTES.md says that `--save` refuses to overwrite the
+program. The run has finished, so by rules 7 and 8 there's a complaint, the report and exit code 3.
+With the same link made before the run, it's refused with 2.
+
+What it did: it replaced slow.asm with the profile, said nothing of it, and exited with 0. The
+program's text is lost. What README.md calls proved, that `run` only writes "after the system has
+said that it isn't the program", is true, but allows this.
+
+### For the owner to decide
+
+- **If an option is given twice, the last wins, and the first isn't checked.** For a program that
+  got twice as slow, `--fail-over 10 --fail-over 999` exits with 0. So does
+  `--fail-over abc --fail-over 999`, though the ticket calls `abc` a wrong command line.
+  `--save a --save b` writes only b. Neither README.md nor NOTES.md gives this rule.
+- **A damaged count of cycles can pass a build.** Save `work 100000` and `work 200000` at `-i 1`,
+  and change `"cycles":100002` to `300002` in the first, which is one bit. `--fail-over 10` then
+  calls the second faster, and exits with 0. Not all damage can be seen, but this profile
+  contradicts itself, since at `-i 1` every cycle is a sample. Should it be refused?
+- **`--save .` can be blamed on the program.** If p.asm is a link to a file outside the current
+  folder, `run p.asm --save .` says `"p.asm": access is denied`, advises editing package.stet, and
+  exits with 2. It runs without `--save`. Named by its real path, the program gets its report, a
+  complaint about the save, and 3.
+- **Comments aren't quite free text.** One Latin-1 letter in a comment gets the program refused with
+  2 and no line number. A lone CR doesn't end a comment, so `# c`, CR, `work 500` does no work.
+- **One long name widens every row of its table.** A 5,000-letter function name in a program of
+  50,000 lines made `-i 1 --lines` print 254 MB, though in under a second.
+
+### What else was tried
+
+- Changes during a run: replacing the program, making, moving or remaking the save's folder, and
+  pointing a link to that folder elsewhere. SIGINT, SIGTERM and SIGHUP each ended a run at once, and
+  kept the old profile.
+- The tables' layout, for 600 random programs with many ties: the order of functions, lines, loops
+  and callees, the percentages, the tree's 1% cut and its numbered levels. Each seed gave the same
+  report with and without `--lines --save`, apart from the added tables.
+- Margins in runs of about 1 to 1,000 samples, at intervals up to 10^15, with the seeds from -1,000
+  to 999. At worst, 2 of 2,000 printed figures missed. Neighboring seeds' sample counts were
+  unrelated. A run of 2 cycles compared rightly with one of 10^15.
+- Each of a small profile's 2,616 bits flipped in turn. 2,452 were refused, 161 failed the build as
+  before, and 3 passed it.
+- 500,000 functions that all get slower, 500,000 labels on one instruction, 2 million lines, and a
+  recursion from 3,000 lines inside 3,000 loops. None took over 4 s.
+- A hard link to the program, `..` after a link, a deleted working folder, file names that aren't
+  UTF-8 or look like options, and a save to standard output that's appended to a log.
+- A non-blocking pipe left unread for 35 s, and a comparison printed past a file size limit.
