@@ -1,0 +1,29 @@
+#!/bin/sh
+# Tests that a save by the built program, $PROGRAM, costs its user nothing else. These cases need
+# real links, pipes and redirections.
+set -eu
+
+printf 'fn main\n work 998\n ret\n' > text
+"$PROGRAM" run text -i 1 --seed 1 --save profile > report
+
+# Saves to out.json, and makes the given change in the middle of the run. The program comes through
+# a named pipe, which holds jitter up after its first checks, and which then gives way to a file.
+save_despite() {
+  echo "during the run: $1"
+  rm -f p.asm out.json
+  mkfifo p.asm
+  timeout 50 "$PROGRAM" run p.asm -i 1 --seed 1 --save out.json > out 2> err &
+  timeout 50 sh -ec "exec > p.asm; cp text new; mv new p.asm; $1; cat text"
+  code=0
+  wait $! || code=$?
+  cmp out report
+}
+
+expect_failed_save() {
+  test "$code" = 3
+  grep -q "^jitter: the profile wasn't saved: " err
+}
+
+save_despite 'ln -s p.asm out.json'
+cmp p.asm text
+expect_failed_save
