@@ -71,13 +71,16 @@ fn run(file: cli.File, options: RunOptions) -> u8 {
     }
   }
 
+  // A save doesn't begin, and so doesn't look at its path, until the run is over.
+  claim before save(_, _) { measure_file returned _ }
+
   // What's saved always has its lines, and a new run is never said to have been saved without them.
   claim before save(_, saved) { saved.listing is not none }
   claim before report.single_run(reported, _, with_lines) {
     not with_lines or reported.listing is not none
   }
 
-  claim never uses files except [files.read, io.save_or_print]
+  claim never uses files except [files.read, save]
 
   // A run that finishes is never thrown away. Its report is printed, whatever else goes wrong.
   claim after measure_file returned finished {
@@ -120,6 +123,15 @@ fn refuse_same_file(program: Path, out: Path) {
 fn as_saved(measured: Profile) -> Text { json.encode(measured) + "\n" }
 
 fn save(out: Path, measured: Profile) {
+  // Paths can change during a run, so a save goes only by what it has found out for itself.
+  claim before io.save_or_print(written, _) {
+    any io.is_same_file(_, checked) returned is_same {
+      not is_same and identical(written, some(checked))
+    }
+  }
+
+  claim never uses files except [files.read, io.save_or_print]
+
   claim if fails failure { failure.trouble == :lost_output }
   claim if succeeds {
     io.save_or_print never failed and io.write_stdout never failed
