@@ -41,6 +41,8 @@
 - `--save` replaces its file whole or not at all, and refuses to overwrite the program. If the
   system can't say whether the path is the program, as with a loop of links, that's refused too,
   before the run and with 2.
+- A save checks its path again once the run has finished. What would have been refused before the
+  run is then a failed save, which writes nothing.
 - If a disk refuses only a save's very last step, the folder's sync, the whole new profile may stay.
   The failure is still reported.
 - A failed save makes no folder and leaves nothing behind. Its complaint comes before the report,

@@ -72,10 +72,10 @@ fn run(file: cli.File, options: RunOptions) -> u8 {
   }
 
   // A save doesn't begin, and so doesn't look at its path, until the run is over.
-  claim before save(_, _) { measure_file returned _ }
+  claim before save(_, _, _) { measure_file returned _ }
 
   // What's saved always has its lines, and a new run is never said to have been saved without them.
-  claim before save(_, saved) { saved.listing is not none }
+  claim before save(_, _, saved) { saved.listing is not none }
   claim before report.single_run(reported, _, with_lines) {
     not with_lines or reported.listing is not none
   }
@@ -92,13 +92,16 @@ fn run(file: cli.File, options: RunOptions) -> u8 {
     }
   }
 
-  if options.save is some(out) { refuse_same_file(file.path(), out.path()) }
+  if options.save is some(out) and reason_not_to_save(file.path(), out.path()) is some(message) {
+    fail Failure { trouble: :bad_input, message }
+  }
+
   measured = measure_file(file, options)
   text = report.single_run(measured, options.tree, options.lines)
 
   // The profile is saved first, since a reader that goes away ends the tool as it prints.
   if options.save is some(out) {
-    save(out.path(), measured) catch failure {
+    save(file.path(), out.path(), measured) catch failure {
       // The complaint doesn't wait for the report's reader, who may be slow or gone.
       exit_code = complain(failure)
       print_if_still_read(text)
@@ -110,23 +113,24 @@ fn run(file: cli.File, options: RunOptions) -> u8 {
   0
 }
 
-fn refuse_same_file(program: Path, out: Path) {
-  is_same = io.is_same_file(program, out) catch e {
-    fail Failure { trouble: :bad_input, message: "{e}" }
+// Says what a save to `out` would destroy just now, or why the system can't tell.
+fn reason_not_to_save(program: Path, out: Path) -> Text? {
+  {
+    if io.is_same_file(program, out) { return "--save would overwrite the program" }
+  } catch e {
+    return "{e}"
   }
 
-  if is_same {
-    fail Failure { trouble: :bad_input, message: "--save would overwrite the program" }
-  }
+  none
 }
 
 fn as_saved(measured: Profile) -> Text { json.encode(measured) + "\n" }
 
-fn save(out: Path, measured: Profile) {
+fn save(program: Path, out: Path, measured: Profile) {
   // Paths can change during a run, so a save goes only by what it has found out for itself.
   claim before io.save_or_print(written, _) {
-    any io.is_same_file(_, checked) returned is_same {
-      not is_same and identical(written, some(checked))
+    any io.is_same_file(kept, checked) returned is_same {
+      not is_same and identical(kept, program) and identical(written, some(checked))
     }
   }
 
@@ -137,6 +141,8 @@ fn save(out: Path, measured: Profile) {
     io.save_or_print never failed and io.write_stdout never failed
   }
 
+  if reason_not_to_save(program, out) is some(reason) { fail failed_save(reason) }
+
   {
     // For these two names, save_or_print would end the tool without a word at a closed pipe.
     if out.display() is "/dev/stdout" | "/dev/fd/1" {
@@ -145,8 +151,12 @@ fn save(out: Path, measured: Profile) {
       io.save_or_print(out, add => add(as_saved(measured)))
     }
   } catch e {
-    fail Failure { trouble: :lost_output, message: "the profile wasn't saved: {e}" }
+    fail failed_save("{e}")
   }
+}
+
+fn failed_save(reason: Str) -> Failure {
+  Failure { trouble: :lost_output, message: "the profile wasn't saved: {reason}" }
 }
 
 fn load(file: cli.File) -> Profile {

@@ -24,6 +24,22 @@ expect_failed_save() {
   grep -q "^jitter: the profile wasn't saved: " err
 }
 
-save_despite 'ln -s p.asm out.json'
-cmp p.asm text
+for change in 'ln -s p.asm out.json' 'ln p.asm out.json' 'mv p.asm out.json; ln -s out.json p.asm'
+do
+  save_despite "$change"
+  cmp p.asm text
+  cmp out.json text
+  expect_failed_save
+done
+
+# With a loop of links, the system can't say where the program is.
+save_despite 'rm p.asm; ln -s p.asm p.asm'
+test ! -e out.json
 expect_failed_save
+
+# Changes that put nothing at risk don't stop the save.
+for change in 'rm p.asm' 'cp p.asm out.json' 'ln -s elsewhere.json out.json'; do
+  save_despite "$change"
+  test "$code" = 0
+  cmp out.json profile
+done
