@@ -43,3 +43,11 @@ for change in 'rm p.asm' 'cp p.asm out.json' 'ln -s elsewhere.json out.json'; do
   test "$code" = 0
   cmp out.json profile
 done
+
+# A save that would replace the file that the report goes to is refused before the run.
+echo earlier > out
+code=0
+"$PROGRAM" run text --save out >> out 2> err || code=$?
+test "$code" = 2
+echo earlier | cmp - out
+echo 'jitter: --save would overwrite the file that standard output goes to' | cmp - err
