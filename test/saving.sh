@@ -51,3 +51,45 @@ code=0
 test "$code" = 2
 echo earlier | cmp - out
 echo 'jitter: --save would overwrite the file that standard output goes to' | cmp - err
+
+# However the save's path is spelled and the output redirected, the user ends up with the program,
+# what the file held before, and the report. Only a run that's refused, with 2, has no report.
+mkdir folder
+ln -s . here
+ln -s out link
+ln -s /dev/stdout stream
+save_beside_report() {
+  expected_code=$1
+  shift
+  for path in "$@"; do
+    for redirection in '>' '>>' '1<>'; do
+      echo "--save $path $redirection out"
+      : > out
+      ln -f out twin
+      cp text p.asm
+      code=0
+      eval "{ echo earlier; \"\$PROGRAM\" run p.asm -i 1 --seed 1 --save \"\$path\" 3>&1; } \
+        $redirection out 2> err" || code=$?
+      cmp p.asm text
+      grep -vxFf profile out > rest || true
+      { echo earlier; [ "$code" = 2 ] || cat report; } | cmp - rest
+      test "$code" = "$expected_code"
+    done
+  done
+}
+save_beside_report 0 out.json /dev/null /dev/stdout /dev/fd/1 /dev/fd/3 stream link
+save_beside_report 2 out ./out "$PWD/out" folder/../out here/out twin p.asm here/p.asm
+save_beside_report 3 folder missing/out out/below
+
+# A pipe or a device can take both the profile and the report.
+cat profile report > both
+"$PROGRAM" run text -i 1 --seed 1 --save stream | cmp - both
+"$PROGRAM" run text --save /dev/null > /dev/null
+mkfifo pipe
+timeout 50 "$PROGRAM" run text -i 1 --seed 1 --save pipe > pipe &
+timeout 50 cmp pipe both
+wait $!
+
+# The path may also come to be the report's file during the run.
+save_despite 'ln out out.json'
+expect_failed_save
