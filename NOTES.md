@@ -31,6 +31,7 @@
     it.
 14. Once a comparison has been printed, the exit code is 4 exactly when its last line names
     something.
+15. A save never silently costs the program or the report, within the limits that README.md gives.
 
 ## Other rules that a user would notice
 - Without `--seed`, each run gets a new seed, which its report shows.
@@ -41,6 +42,8 @@
 - `--save` replaces its file whole or not at all, and refuses to overwrite the program. If the
   system can't say whether the path is the program, as with a loop of links, that's refused too,
   before the run and with 2.
+- `--save` refuses the regular file that standard output goes to, or a hard link to it, in the same
+  way. Through a symbolic link to it, the profile is printed before the report, as for `/dev/stdout`.
 - A save checks its path again once the run has finished. What would have been refused before the
   run is then a failed save, which writes nothing.
 - If a disk refuses only a save's very last step, the folder's sync, the whole new profile may stay.

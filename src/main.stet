@@ -117,11 +117,20 @@ fn run(file: cli.File, options: RunOptions) -> u8 {
 fn reason_not_to_save(program: Path, out: Path) -> Text? {
   {
     if io.is_same_file(program, out) { return "--save would overwrite the program" }
+    if would_replace_output(out) {
+      return "--save would overwrite the file that standard output goes to"
+    }
   } catch e {
     return "{e}"
   }
 
   none
+}
+
+// A pipe or a device isn't replaced. Nor is standard output's file if it's named by a symbolic
+// link, such as /dev/stdout, since save_or_print then writes to the stream.
+fn would_replace_output(out: Path) -> Bool {
+  io.exists(out) and io.stat_no_follow(out)?.kind == :file and io.is_same_file(out, "/dev/stdout")
 }
 
 fn as_saved(measured: Profile) -> Text { json.encode(measured) + "\n" }

@@ -79,7 +79,7 @@ save_beside_report() {
 }
 save_beside_report 0 out.json /dev/null /dev/stdout /dev/fd/1 /dev/fd/3 stream link
 save_beside_report 2 out ./out "$PWD/out" folder/../out here/out twin p.asm here/p.asm
-save_beside_report 3 folder missing/out out/below
+save_beside_report 3 folder /dev missing/out out/below
 
 # A pipe or a device can take both the profile and the report.
 cat profile report > both
