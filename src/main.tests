@@ -30,6 +30,12 @@ fn refused(exit_code: u8, message: Str) -> CommandResult {
   CommandResult { exit_code, stderr: "jitter: {message}\n" }
 }
 
+// Saves the exact profile of a main that does this much work, and then takes 2 cycles to return.
+fn save_work(file: Str, cycles: Int) {
+  write_file("p.asm", "fn main\nwork {cycles}\nret")
+  expect run_command("run p.asm -i 1 --seed 1 --save {file}").exit_code == 0
+}
+
 test "sampling every cycle gives the exact profile" with scenarios {
   with_tool(() => {
     expect run_command("run in.asm --interval 1 --seed 5") == printed("""
@@ -124,6 +130,33 @@ test "a wrong command line or a missing file exits with 2" with scenarios {
     expect run_command("run x") == refused(2, "\"x\": no such file or folder")
     expect run_command("run in.asm --interval 0").exit_code == 2
     expect run_command("").exit_code == 2
+  })
+}
+
+test "an option with a value can't be given twice, and nothing is run or written" with scenarios {
+  with_tool(() => {
+    save_work("before.json", 100_000)
+    save_work("after.json", 200_000)
+    files = file_names()
+    for (command, option) in [
+      ("compare before.json after.json --fail-over 10 --fail-over 999", "--fail-over"),
+      ("compare --fail-over=999 before.json after.json --fail-over 999", "--fail-over"),
+      ("run in.asm --save a --save b", "--save"),
+      ("run in.asm --save a --seed 1 --seed 1", "--seed"),
+      ("run in.asm -i 1 --seed 1 --interval 1", "--interval"),
+      ("run in.asm -i1 -i 2", "--interval"),
+    ] {
+      outcome = run_command(command)
+      expect outcome.exit_code == 2 and outcome.stdout == "" and file_names() == files
+      expect outcome.stderr.contains("{option} was given twice")
+    }
+  })
+}
+
+test "a flag can be given twice" with scenarios {
+  with_tool(() => {
+    command = "run in.asm -i 1 --seed 1 --tree --lines"
+    expect run_command("{command} --tree --lines") == run_command(command)
   })
 }
 
