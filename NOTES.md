@@ -34,6 +34,8 @@
 15. A save never silently costs the program or the report, within the limits that README.md gives.
 
 ## Other rules that a user would notice
+- Giving an option that takes a value twice is a wrong command line, by either spelling and even
+  with equal values. `--tree` and `--lines` may be repeated.
 - Without `--seed`, each run gets a new seed, which its report shows.
 - The interval stays the same for a whole run, however long that is.
 - A program that faults gives no profile, and one that never ends runs until it's interrupted.

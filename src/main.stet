@@ -238,6 +238,6 @@ fn main() -> u8 {
   // Only a comparison that was printed gives 4, and nothing hides that it did.
   claim (result == 4) == (compare returned 4)
 
-  command = cli.read<Command>("jitter") catch e { return cli.report(e) }
+  command = cli.read<Command>("jitter", reject_repeats: true) catch e { return cli.report(e) }
   perform(command) catch failure { complain(failure) }
 }
