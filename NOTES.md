@@ -32,6 +32,7 @@
 14. Once a comparison has been printed, the exit code is 4 exactly when its last line names
     something.
 15. A save never silently costs the program or the report, within the limits that README.md gives.
+16. Every profile that jitter has saved still opens, about as fast, with the same report.
 
 ## Other rules that a user would notice
 - Giving an option that takes a value twice is a wrong command line, by either spelling and even
@@ -65,7 +66,8 @@
   profile from before they were kept, it says so in place of both tables, and exits with 0.
 - A run with no samples prints the same with or without `--lines`, even from such an older profile.
 - A profile whose counts break rule 9 or the bounds in rule 10 is refused with 2, even by `compare`
-  or without `--lines`.
+  or without `--lines`. So is one with any of the damage that README.md lists. There, a loop's lines
+  are those of its function from its first line to its last, and neither of those may be below 1.
 - A slowdown is more cycles, and not a larger share of the run.
 - Each row of a comparison is judged alone, however many rows there are.
 - A comparison matches functions by name, and lists the largest changes first. One that's missing

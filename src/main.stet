@@ -5,6 +5,7 @@ import json
 import system
 import ./assembler
 import ./comparison { Percent }
+import ./damage
 import ./profile { Profile }
 import ./report
 import ./schedule { Interval }
@@ -170,9 +171,17 @@ fn failed_save(reason: Str) -> Failure {
 
 fn load(file: cli.File) -> Profile {
   saved = io.read(file.path()) catch e { fail Failure { trouble: :bad_input, message: "{e}" } }
-  json.decode_saved<Profile>(saved) catch e {
-    fail Failure { trouble: :bad_input, message: "{file.text()} isn't a saved profile: {e}" }
-  }
+  from_saved(file.text(), saved)
+}
+
+fn from_saved(name: Str, saved: [u8]) -> Profile {
+  loaded = json.decode_saved<Profile>(saved) catch e { fail not_a_profile(name, "{e}") }
+  if damage.find(loaded) is some(found) { fail not_a_profile(name, found.message) }
+  loaded
+}
+
+fn not_a_profile(name: Str, reason: Str) -> Failure {
+  Failure { trouble: :bad_input, message: "{name} isn't a saved profile: {reason}" }
 }
 
 // Returns the exit code.

@@ -436,7 +436,7 @@ test "whichever number in a profile is changed, what opens is possible" {
     if byte != ':' or end == at + 1 { continue }
     for number in List.filled_by(20, i => i - 1) + [100, Int.min_value(), Int.max_value()] {
       changed = "{unusual[..at]}:{number}{unusual[end..]}"
-      expect_possible(json.decode_saved<Profile>(changed) catch _ { continue })
+      expect_possible(from_saved("p", changed) catch _ { continue })
     }
   }
 }
@@ -446,7 +446,7 @@ test "whichever bit of a profile is flipped, what opens is possible" {
   for at in 0..unusual.size {
     var saved = copy unusual.bytes
     saved[at] ^= bit
-    expect_possible(json.decode_saved<Profile>(saved) catch _ { continue })
+    expect_possible(from_saved("p", saved) catch _ { continue })
   }
 }
 
