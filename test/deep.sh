@@ -1,0 +1,37 @@
+#!/bin/sh
+# Times the built program, $PROGRAM, on stacks that keep going down and back up.
+set -eu
+
+# Prints the milliseconds that a run takes.
+time_of() {
+  start=$(date +%s%N)
+  timeout 50 "$PROGRAM" run "$@" > out || return
+  echo $((($(date +%s%N) - start) / 1000000))
+}
+
+# Sampling should make a run take at most about four times as long. A busy machine can slow any one
+# run, so this fails if it's over five times in each of three tries.
+expect_cheap_samples() {
+  for options in '' '--save p.json' '--lines'; do
+    for try in 1 2 3; do
+      unsampled=$(time_of "$1" --interval 1000000000000 --seed 1)
+      sampled=$(time_of "$1" --seed 1 $options)
+      echo "$1 $options: $sampled ms, and $unsampled ms with no samples"
+      [ "$sampled" -gt $((5 * unsampled)) ] || break
+      test "$try" != 3
+    done
+  done
+}
+
+# A chain of functions that each call the next from a loop, which main goes down again and again.
+chain() {
+  awk -v depth="$1" -v times="$2" 'BEGIN {
+    print "fn main\nagain:\ncall f0\nadd r1, r1, 1\njlt r1, " times ", again\nret"
+    for (i = 0; i < depth; i++) print "fn f" i "\ntop:\ncall f" i + 1 "\njne r0, 0, top\nret"
+    print "fn f" depth "\nret"
+  }'
+}
+chain 99998 1000 > deepest.asm
+expect_cheap_samples deepest.asm
+chain 300 340000 > deep.asm
+expect_cheap_samples deep.asm
