@@ -35,3 +35,22 @@ chain 99998 1000 > deepest.asm
 expect_cheap_samples deepest.asm
 chain 300 340000 > deep.asm
 expect_cheap_samples deep.asm
+
+# Calls 5,000 deep, around a ring of one or of many functions. Each calls the one
+# below or above it in the program, from inside no loop or several.
+ring() {
+  awk -v size="$1" -v step="$2" -v loops="$3" 'BEGIN {
+    print "fn main\nagain:\nset r2, 5000\ncall f0\nadd r1, r1, 1\njlt r1, 2000, again\nret"
+    for (i = 0; i < size; i++) {
+      print "fn f" i
+      for (l = 0; l < loops; l++) print "l" l ":"
+      print "jeq r2, 0, end\nsub r2, r2, 1\ncall f" (i + step + size) % size "\nend:\nret"
+      for (l = 0; l < loops; l++) print "jump l" l
+    }
+  }'
+}
+for shape in '1 1 0' '1 1 3' '3 1 3' '5000 1 0' '5000 1 3' '5000 -1 3'; do
+  echo "ring $shape"
+  ring $shape > ring.asm
+  expect_cheap_samples ring.asm
+done
