@@ -25,8 +25,10 @@
 10. However a program recurses, a sample counts at most once in a line's or a loop's total. Such a
     total is never less than its own samples, or more than its function's total.
 11. `--lines` only adds to the end of a report. Everything above it is the same with or without it.
-12. A sample 100,000 calls deep costs about as much as a shallow one. What lines and loops add to
-    memory and to a saved profile doesn't keep growing with the number of samples.
+12. A sample takes a step for each call on its stack that began since the previous sample. With
+    lines and loops, it also takes one for each call on that sample's stack that has since returned.
+    Calls that last through both, or that come and go between them, add nothing. What lines and
+    loops add to memory and to a saved profile doesn't keep growing with the number of samples.
 13. `--fail-over` only adds to the end of a comparison. Everything above is the same with or without
     it.
 14. Once a comparison has been printed, the exit code is 4 exactly when its last line names

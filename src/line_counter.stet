@@ -1,9 +1,11 @@
 // Counts the samples of each line and loop while a program runs. It keeps no stack but the latest.
 // A function that calls itself from two lines can reach a new chain of lines in every sample, so a
 // tree of those would never stop growing.
-import sorted { SortedMap }
+import ./address_set { AddressSet }
 import ./loop_sums { LoopSums, has_span }
 import ./program { Loop }
+
+part proofs/line_counter
 
 // The address of each call that's in progress in a sample, and then of the running instruction.
 pub type Trail = List<Int>
@@ -25,7 +27,7 @@ pub spec fn total_between(sampled: [Trail], first: Int, last: Int) -> Int {
 }
 
 // The samples in which a line or a loop was running, and those in which it was running or calling.
-pub data Tally { own: Int = 0, total: Int = 0 }
+pub data Tally { own: Int, total: Int }
 
 pub spec fn Tally.is_of(self, sampled: [Trail], first: Int, last: Int) -> Bool {
   @own == own_between(sampled, first, last) and @total == total_between(sampled, first, last)
@@ -48,49 +50,65 @@ pub type LineCounter {
 
   // For each address, how many times it's in `calls`, and its line's samples.
   open_calls: List<u32>,
-  lines: List<Tally>,
+  owns: List<Int>,
+  totals: List<Int>,
 
-  // Those addresses in `calls` that are in a loop.
-  calls_in_loops: SortedMap<Int, ()>,
-  loop_totals: LoopSums,
+  // The addresses in `calls`, and how many of the calls are in each nest of loops.
+  calling: AddressSet,
+  calls_in_nest: List<u32>,
+
+  // What to add to the totals of a loop's lines, so that a sample in several of them counts once.
+  corrections: LoopSums,
 
   samples: Size = 0,
   pub readonly sampled: ProofOnly<List<Trail>> = proof_only([]),
 }
-  claim @open_calls.size == @lines.size
+  claim @open_calls.size == @totals.size and @owns.size == @totals.size
   claim every address, count in @open_calls { count == @calls.count_of(address) }
-  claim @calls_in_loops.is_valid()
-  claim every address: Int {
-    @calls_in_loops.has(address) == (@calls.has(address) and @loop_totals.is_in_loop(address))
+  claim every address: Int { @calling.has(address) == @calls.has(address) }
+  claim every nest, count in @calls_in_nest {
+    count == @calls.count(address => @corrections.nests.get(address) == nest)
   }
 
 pub spec fn LineCounter.is_for(self, loops: [Loop], code_size: Int) -> Bool {
-  @loop_totals.loops == loops and @lines.size == code_size
+  @corrections.loops == loops and @totals.size == code_size
 }
 
 // What a total would be if every call ended now.
 spec fn LineCounter.line_total(self, address: Int) -> Int {
-  (@lines.get(address)?.total else 0) + if @calls.has(address) { @samples } else { 0 }
+  (@totals.get(address) else 0) + if @calls.has(address) { @samples } else { 0 }
 }
 
 spec fn LineCounter.loop_total(self, at: Int) -> Int {
-  each = @loop_totals.loops.get(at) else return 0
-  @loop_totals.sum_for(at) + if has_between(@calls, each.first, each.last) { @samples } else { 0 }
+  each = @corrections.loops.get(at) else return 0
+  @loop_credit(at) + if has_between(@calls, each.first, each.last) { @samples } else { 0 }
+}
+
+// All that a loop has been credited with so far.
+spec fn LineCounter.loop_credit(self, at: Int) -> Int {
+  each = @corrections.loops.get(at) else return 0
+  sum_between(@totals, each.first, each.last) + @corrections.sum_for(at)
+}
+
+spec fn sum_between(amounts: [Int], first: Int, last: Int) -> Int {
+  amount = amounts.last() else return 0
+  at = amounts.size - 1
+  sum_between(amounts[..at], first, last) + if first <= at <= last { amount } else { 0 }
 }
 
 // Whether the counts are what you'd get by going through the samples one by one.
 pub spec fn LineCounter.is_right(self) -> Bool {
-  every address, line in @lines {
-    line.own == own_between(@sampled, address, address)
+  every address, own in @owns {
+    own == own_between(@sampled, address, address)
       and @line_total(address) == total_between(@sampled, address, address)
   }
-    and every at, each in @loop_totals.loops {
+    and every at, each in @corrections.loops {
       @loop_total(at) == total_between(@sampled, each.first, each.last)
     }
 }
 
 spec fn LineCounter.has_samples_of(self, other: LineCounter) -> Bool {
-  @is_for(other.loop_totals.loops, other.lines.size)
+  @is_for(other.corrections.loops, other.totals.size)
     and @samples == other.samples
     and @sampled == other.sampled
 }
@@ -101,20 +119,23 @@ pub fn LineCounter.new(loops: [Loop], code_size: Size) -> LineCounter {
 
   LineCounter {
     open_calls: List.filled(code_size, u32(0)),
-    lines: List.filled(code_size, Tally {}),
-    calls_in_loops: SortedMap.new(),
-    loop_totals: LoopSums(loops, code_size),
+    owns: List.filled(code_size, 0),
+    totals: List.filled(code_size, 0),
+    calling: AddressSet(code_size),
+    calls_in_nest: List.filled(code_size, u32(0)),
+    corrections: LoopSums(loops, code_size),
   }
 }
 
 // Adds a sample of the instruction at `address`. The first `kept` return addresses have to be the
-// same as in the previous sample. They aren't looked at again, so depth costs nothing.
+// same as in the previous sample. They aren't looked at again, so a sample only takes a step for
+// each of the other calls, in this stack and in that one.
 pub fn LineCounter.record(edit self, return_addresses: [u32], kept: Size, address: Int) {
   spec calls = return_addresses.map(next => Int(next) - 1)
 
   require kept <= return_addresses.size
   proved require @is_right(), @calls.first_items(kept).is_prefix_of(calls)
-  claim @is_right() and @is_for(old @loop_totals.loops, old @lines.size)
+  claim @is_right() and @is_for(old @corrections.loops, old @totals.size)
   claim @sampled == old @sampled + [calls + [address]] and @calls == calls
 
   @leave_to(kept)
@@ -125,7 +146,7 @@ pub fn LineCounter.record(edit self, return_addresses: [u32], kept: Size, addres
   }
 
   prove @calls == calls
-  @lines[address].own += 1
+  @owns[address] += 1
   @credit(address, 1)
   @samples += 1
   @sampled = proof_only(@sampled + [@calls + [address]])
@@ -133,24 +154,35 @@ pub fn LineCounter.record(edit self, return_addresses: [u32], kept: Size, addres
 
 pub fn LineCounter.finish(edit self) -> Tallies {
   proved require @is_right()
-  claim result.lines.size == old @lines.size
-  claim result.are_of(old @loop_totals.loops, old @sampled)
+  claim result.lines.size == old @totals.size
+  claim result.are_of(old @corrections.loops, old @sampled)
 
   @leave_to(0)
 
-  var loop_owns = LoopSums(@loop_totals.loops, @lines.size)
-  for address, line in @lines {
-    invariant loop_owns.loops == @loop_totals.loops
+  // Once its lines' totals are added to it, a loop's correction is its total.
+  var loop_owns = LoopSums(@corrections.loops, @totals.size)
+  spec before = self
+  for address, own in @owns {
+    invariant loop_owns.loops == @corrections.loops
+    invariant @corrections.loops == before.corrections.loops
+      and @corrections.nests == before.corrections.nests
     invariant every at, each in loop_owns.loops {
       loop_owns.sum_for(at) == own_between(@sampled, each.first, min(each.last, address - 1))
     }
 
-    loop_owns.add(address, address, line.own)
+    invariant every at, each in loop_owns.loops {
+      @corrections.sum_for(at)
+        == before.corrections.sum_for(at) + sum_between(@totals[..address], each.first, each.last)
+    }
+
+    loop_owns.add(address, address, own)
+    @corrections.add(address, address, @totals[address])
   }
 
-  (own, total) = (loop_owns.finish(), @loop_totals.finish())
+  (own, total) = (loop_owns.finish(), @corrections.finish())
   loops = List.filled_by(own.size, at => Tally { own: own[at], total: total[at] })
-  Tallies { lines: @lines, loops }
+  lines = List.filled_by(@owns.size, at => Tally { own: @owns[at], total: @totals[at] })
+  Tallies { lines, loops }
 }
 
 fn LineCounter.enter(edit self, address: Int) {
@@ -158,9 +190,10 @@ fn LineCounter.enter(edit self, address: Int) {
   claim @is_right() and @has_samples_of(old self) and @calls == old @calls + [address]
 
   @credit(address, -@samples)
-  if @loop_totals.is_in_loop(address) { _ = @calls_in_loops.put(address, ()) }
+  @calling.put(address, true)
   @calls.push(address)
   @open_calls[address] += 1
+  @calls_in_nest[@corrections.nests[address]] += 1
 }
 
 fn LineCounter.leave(edit self) {
@@ -168,12 +201,10 @@ fn LineCounter.leave(edit self) {
   claim @is_right() and @has_samples_of(old self) and @calls == (old @calls)[..old @calls.size - 1]
 
   address = @calls[@calls.size - 1]
-  if @open_calls[address] == 1 and @loop_totals.is_in_loop(address) {
-    _ = @calls_in_loops.remove(address)
-  }
-
+  if @open_calls[address] == 1 { @calling.put(address, false) }
   _ = @calls.pop()
   @open_calls[address] -= 1
+  @calls_in_nest[@corrections.nests[address]] -= 1
   @credit(address, @samples)
 }
 
@@ -186,51 +217,36 @@ fn LineCounter.leave_to(edit self, depth: Size) {
 
 // Adds to the totals of the line at this address and the loops around it, apart from those that a
 // call in progress is already counting for.
-fn LineCounter.credit(edit self, address: Int, samples: Int) {
+inline fn LineCounter.credit(edit self, address: Int, samples: Int) {
   claim @has_samples_of(old self) and @calls == old @calls
-  claim every other, line in @lines {
-    was = (old @lines)[other]
+  claim @owns == old @owns
+  claim every other, total in @totals {
     is_new = other == address and not @calls.has(address)
-    line.own == was.own and line.total == was.total + if is_new { samples } else { 0 }
+    total == (old @totals)[other] + if is_new { samples } else { 0 }
   }
 
-  claim every at, each in @loop_totals.loops {
+  claim every at, each in @corrections.loops {
     is_new = has_span(each, address, address) and not has_between(@calls, each.first, each.last)
-    @loop_totals.sum_for(at) == (old @loop_totals).sum_for(at) + if is_new { samples } else { 0 }
+    @loop_credit(at) == (old self).loop_credit(at) + if is_new { samples } else { 0 }
   }
 
   if @open_calls[address] > 0 { return }
-  @lines[address].total += samples
-  if not @loop_totals.is_in_loop(address) { return }
+  @totals[address] += samples
+  prove every each in @corrections.loops {
+    sum_between(@totals, each.first, each.last)
+      == sum_between(old @totals, each.first, each.last)
+        + if has_span(each, address, address) { samples } else { 0 }
+  } by {
+    sum_after_adding(old @totals, @totals, address, samples, each.first, each.last)
+  }
+
+  // That has added to every loop around it. Only in a recursion can one have a call in progress.
+  if @calls_in_nest[@corrections.nests[address]] == 0 { return }
 
   // A loop that has this address and a call in progress has the nearest call above or below it.
   // So take the samples back from the loops that have either, but only once if they have both.
-  (above, below) =
-    (nearest_above(@calls_in_loops, address), nearest_below(@calls_in_loops, address))
-  @loop_totals.add(address, address, samples)
-  if above is some(first) { @loop_totals.add(first, address, -samples) }
-  if below is some(last) { @loop_totals.add(address, last, -samples) }
-  if above is some(first) and below is some(last) { @loop_totals.add(first, last, samples) }
-}
-
-fn nearest_above(addresses: SortedMap<Int, ()>, address: Int) -> Int? {
-  proved require addresses.is_valid()
-  claim if result is some(found) { found < address and addresses.has(found) }
-  claim every other: Int {
-    if other < address and addresses.has(other) { result is some(found) and other <= found }
-  }
-
-  var walk = addresses.iter().less_than(address).descending()
-  walk.next()?.key
-}
-
-fn nearest_below(addresses: SortedMap<Int, ()>, address: Int) -> Int? {
-  proved require addresses.is_valid()
-  claim if result is some(found) { found > address and addresses.has(found) }
-  claim every other: Int {
-    if other > address and addresses.has(other) { result is some(found) and other >= found }
-  }
-
-  var walk = addresses.iter().greater_than(address)
-  walk.next()?.key
+  (above, below) = (@calling.last_before(address), @calling.first_after(address))
+  if above is some(first) { @corrections.add(first, address, -samples) }
+  if below is some(last) { @corrections.add(address, last, -samples) }
+  if above is some(first) and below is some(last) { @corrections.add(first, last, samples) }
 }

@@ -12,6 +12,10 @@ pub type LoopSums {
   // For each address, one more than the last address of any loop that starts there or before.
   reach: List<Size>,
 
+  // For each address, where its nest starts. A nest is a stretch of code that's held together by
+  // loops, or else a single instruction, so no loop reaches from one into another.
+  pub readonly nests: List<u32>,
+
   // Amounts wait here, and are shared out among the loops in batches.
   pending: Map<Span, Int> = Map(),
   sums: List<Int>,
@@ -23,6 +27,10 @@ pub type LoopSums {
   claim every each in @loops { each.last < @reach.size }
   claim every each in @loops {
     every address in each.first..each.last + 1 { each.last < @reach[address] }
+  }
+  claim @nests.size == @reach.size
+  claim every each in @loops {
+    every address in each.first..each.last + 1 { @nests[address] == @nests[each.first] }
   }
 
 pub spec fn has_span(around: Loop, first: Int, last: Int) -> Bool {
@@ -49,9 +57,16 @@ pub fn LoopSums.new(loops: [Loop], code_size: Size) -> LoopSums {
   claim result.loops == loops and every at in 0..loops.size { result.sum_for(at) == 0 }
 
   var reach = List<Size>(), furthest: Size = 0, started = 0
+  var nests = List<u32>()
   for address in 0..code_size {
     invariant every each in loops[..started] { each.last < furthest }
+    invariant every each in loops { address <= each.first or each.last < furthest }
+    invariant nests.size == address
+    invariant every each in loops {
+      every inside in each.first..min(each.last + 1, address) { nests[inside] == nests[each.first] }
+    }
 
+    nests.push(if address < furthest { nests[address - 1] } else { u32(address) })
     while started < loops.size and loops[started].first <= address {
       furthest = max(furthest, loops[started].last + 1)
       started += 1
@@ -60,20 +75,14 @@ pub fn LoopSums.new(loops: [Loop], code_size: Size) -> LoopSums {
     reach.push(furthest)
   }
 
-  LoopSums { loops, reach, sums: List.filled(loops.size, 0) }
-}
-
-pub fn LoopSums.is_in_loop(self, address: Int) -> Bool {
-  claim result or every each in @loops { not has_span(each, address, address) }
-
-  @reach.get(address) is some(end) and address < end
+  LoopSums { loops, reach, nests, sums: List.filled(loops.size, 0) }
 }
 
 // Adds an amount to each loop that has both of these addresses.
 pub fn LoopSums.add(edit self, first: Size, last: Size, amount: Int) {
   require first <= last
   claim @loops == old @loops
-  claim every address: Int { @is_in_loop(address) == (old self).is_in_loop(address) }
+  claim @nests == old @nests
   claim every at, each in @loops {
     @sum_for(at) == (old self).sum_for(at) + if has_span(each, first, last) { amount } else { 0 }
   }

@@ -62,7 +62,7 @@ pub fn Recorder.new() -> Recorder {
 }
 
 // Adds a sample. The stack's first `kept_depth` calls have to be the same as in the previous one.
-// They aren't looked at again, so a sample deep in a recursion costs no more than a shallow one.
+// They aren't looked at again, so a sample only takes a step for each of the others.
 pub fn Recorder.record(edit self, stack: [FunctionId], kept_depth: Size) {
   require not stack.is_empty(), kept_depth <= stack.size
   proved require @latest_stack().first_items(kept_depth).is_prefix_of(stack)
@@ -86,6 +86,13 @@ fn Recorder.chain_for(edit self, caller: ChainId, function: FunctionId) -> Chain
   claim @samples == old @samples and @sampled == old @sampled and @path == old @path
   claim (old @stacks).is_prefix_of(@stacks)
   claim result < @stacks.size and @stacks[result] == @stacks[caller] + [function]
+
+  // A stack's new chains are added in order, so the next one usually saves a search of `ids`.
+  if @chains.get(Int(caller) + 1) is some(next)
+      and next.caller == caller
+      and next.function == function {
+    return caller + 1
+  }
 
   id = @ids.get_or_insert((caller, function), u32(@chains.size))
   if id == @chains.size {
