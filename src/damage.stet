@@ -4,6 +4,7 @@ import ./assembler { is_name }
 import ./call_tree { CallTree, Node }
 import ./listing { Listing }
 import ./profile { Profile }
+import ./program { FunctionId }
 
 pub table Damage  | message: Str {
   missed_cycles   | "the interval is 1, but not every cycle was sampled"
@@ -61,14 +62,21 @@ fn repeats_a_chain(tree: CallTree) -> Bool {
 // Whether each loop's own samples are the sum of its lines'. Many loops may have the same lines, so
 // this goes by running sums. They can't overflow, since a Profile's lines add up to its samples.
 fn loops_add_up(listing: Listing) -> Bool {
-  var owns = listing.lines.map(line => ((line.function, line.number), line.own))
+  var owns = listing.lines.map(line => (place_of(line.function, line.number), line.own))
   owns.sort()
   var sums: List<Int> = [0]
   for at, (_, own) in owns { sums.push(sums[at] + own) }
 
   listing.loops.all(each => {
-    start = owns.partition_point(((place, _)) => place < (each.function, each.first_line))
-    size = owns[start..].partition_point(((place, _)) => place <= (each.function, each.last_line))
-    each.own == sums[start + size] - sums[start]
+    (first, last) =
+      (place_of(each.function, each.first_line), place_of(each.function, each.last_line))
+    start = owns.partition_point(((place, _)) => place < first)
+
+    // No line is listed twice, so the loop's last can't be further off than this.
+    nearby = owns[start..].first_items((each.last_line - each.first_line + 1).clamp(0, owns.size))
+    each.own == sums[start + nearby.partition_point(((place, _)) => place <= last)] - sums[start]
   })
 }
+
+// Orders lines by function and then by number. One integer is quicker to search for than a pair.
+fn place_of(function: FunctionId, number: Int) -> i128 { (i128(function) << 64) + number }
