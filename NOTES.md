@@ -1,13 +1,7 @@
 # Notes
 
 ## Open questions about the spec
-- **Should `--fail-over` fail on growth that's within its margin?** Its ticket calls any growth of
-  more than PERCENT too slow, but SPEC.md and rule 3 never call such a difference a slowdown. The
-  rule is kept, so a function also has to be marked `SLOWER`. Otherwise noise would fail the build
-  of an unchanged program. The price is that real growth within the margin passes.
-- **Should the percentage allow for the margin too?** As the ticket says, it's taken from the
-  table's figures. So a real but small slowdown can be named, above all if the earlier run has no
-  sample of the function: `main` at 0 ±67 and then exactly 70 is growth from 0, though it took 67.
+None.
 
 ## Rules that must always hold
 1. The functions' own sample counts add up to the samples taken.
@@ -41,6 +35,7 @@
   with equal values. `--tree` and `--lines` may be repeated.
 - Without `--seed`, each run gets a new seed, which its report shows.
 - The interval stays the same for a whole run, however long that is.
+- Programs are UTF-8, comments included, and a lone CR doesn't end a line.
 - A program that faults gives no profile, and one that never ends runs until it's interrupted.
 - An instruction that would take a run beyond 10^15 cycles faults as it begins, unsampled.
 - `main` is one of the 100,000 calls that may be in progress.
@@ -55,6 +50,7 @@
   The failure is still reported.
 - A failed save makes no folder and leaves nothing behind. Its complaint comes before the report,
   and is followed by a second if the report can't be written either.
+- An interrupted save may leave a hidden file, until the next save to that name.
 - A report lists the functions with the most own time first, and only counts those never sampled.
 - The tree keeps every sampled chain of calls whole, and doesn't fold recursion.
 - `--tree` lists the busiest callees first, leaves out chains with under 1% of the samples, and
@@ -71,7 +67,7 @@
   or without `--lines`. So is one with any of the damage that README.md lists. There, a loop's lines
   are those of its function from its first line to its last, and neither of those may be below 1.
 - A slowdown is more cycles, and not a larger share of the run.
-- Each row of a comparison is judged alone, however many rows there are.
+- Each row of a comparison is judged alone, however many rows there are, even by `--fail-over`.
 - A comparison matches functions by name, and lists the largest changes first. One that's missing
   from a program took exactly 0 cycles there.
 - If neither run has a sample, a comparison says so after the whole run's row, in place of the two
@@ -83,7 +79,7 @@
   has a sample, and the total cycles of each function that's in both programs, sampled or not.
 - Something is too slow if it's marked `SLOWER` and grew by more than that percentage, unrounded, of
   its cycles before. Growth from 0 is more than any percentage. The cycles are those in the table,
-  and the margin isn't taken off the growth.
+  and the margin isn't taken off the growth, even from 0. Growth within its margin passes.
 - `--fail-over` adds an empty line, and one that names what's too slow or says that nothing is. The
   whole run comes first, and then the functions in the order of the table of total cycles.
 - A profile that can't be read, lost output and a closed pipe give 2, 3 and 141, and never 4.

@@ -1,5 +1,8 @@
 # Reviews
 
+The bugs below have since been fixed, and the owner has decided the other points. NOTES.md and
+README.md say what holds today.
+
 ## 2027-01-06, at b5c465c
 
 One bug, which is about time. No wrong count, mark or exit code was found, and no panic.
