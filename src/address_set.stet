@@ -29,11 +29,8 @@ pub fn AddressSet.new(size: Size) -> AddressSet {
 
   var levels = List<Level>(), bits: Size = size
   loop {
-    invariant every level in levels { level.all(word => word == 0) }
-
     words = bits / 64 + 1
     levels.push(List.filled(words, u64(0)))
-    proof zero_has_no_bits()
     if words == 1 { return AddressSet { levels } }
     bits = words
   }
@@ -47,10 +44,6 @@ pub inline fn AddressSet.put(edit self, address: Size, is_member: Bool) {
 
   var at = address
   for height in 0..@levels.size {
-    invariant @levels.size == old @levels.size
-    invariant every i, level in @levels { level.size == (old @levels)[i].size }
-    invariant every i in height..@levels.size { @levels[i] == (old @levels)[i] }
-    invariant every i in 1..height { summarizes(@levels[i], @levels[i - 1]) }
     invariant height > 0 or at == address
     invariant height == 0 or every other: Int {
       is_set(@levels[0], other) == if other == address { is_member } else { (old self).has(other) }
@@ -113,7 +106,6 @@ fn AddressSet.last_in_level(self, height: Size, at: Size) -> Size? {
 
   level = @levels[height]
   near = bits_below(level[at / 64], at % 64)
-  proof zero_has_no_bits()
   if near != 0 { return at / 64 * 64 + highest_bit(near) }
   if level.size == 1 { return none }
 
@@ -134,7 +126,6 @@ fn AddressSet.first_in_level(self, height: Size, at: Size) -> Size? {
 
   level = @levels[height]
   near = bits_above(level[at / 64], at % 64)
-  proof zero_has_no_bits()
   if near != 0 { return at / 64 * 64 + lowest_bit(near) }
   if level.size == 1 { return none }
 
