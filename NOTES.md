@@ -43,7 +43,7 @@ None.
   system can't say whether the path is the program, as with a loop of links, that's refused too,
   before the run and with 2.
 - `--save` refuses the regular file that standard output goes to, or a hard link to it, in the same
-  way. Through a symbolic link to it, the profile is printed before the report, as for `/dev/stdout`.
+  way. A symbolic link to it acts like `/dev/stdout`, so the profile is printed before the report.
 - A save checks its path again once the run has finished. What would have been refused before the
   run is then a failed save, which writes nothing.
 - If a disk refuses only a save's very last step, the folder's sync, the whole new profile may stay.
