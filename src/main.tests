@@ -1,39 +1,12 @@
-// These tests run the real main on a simulated machine.
 import server/scenarios {
   CommandResult, DiskFault, main_host, read_file, run_command, start_command, write_file,
 }
-
-// main takes 6 cycles of its own. countdown takes 17 in each of two levels, and 3 in the last.
-const recursive = """
-  fn main
-    set r1, 2
-    call countdown
-    ret
-  fn countdown
-    jeq r1, 0, end
-    work 10
-    sub r1, r1, 1
-    call countdown
-  end:
-    ret
-  fn unused
-    ret
-  """
-
-fn with_tool(scene: fn()) {
-  scenarios.run(main, autostart: false, files: [("in.asm", recursive)], scene)
+import ./end_to_end/fixtures {
+  nested_loops, recursive, saved_recursive, saved_without_lines, shared_callee,
+  shared_callee_report, unsampled_long, unsampled_short, unusual,
 }
-
-fn printed(text: Str) -> CommandResult { CommandResult { stdout: "{text}\n" } }
-
-fn refused(exit_code: u8, message: Str) -> CommandResult {
-  CommandResult { exit_code, stderr: "jitter: {message}\n" }
-}
-
-// Saves the exact profile of a main that does this much work, and then takes 2 cycles to return.
-fn save_work(file: Str, cycles: Int) {
-  write_file("p.asm", "fn main\nwork {cycles}\nret")
-  expect run_command("run p.asm -i 1 --seed 1 --save {file}").exit_code == 0
+import ./end_to_end/tool {
+  file_names, no_folder, printed, refused, save_profile, unsaved, with_tool, working_for,
 }
 
 test "sampling every cycle gives the exact profile" with scenarios {
@@ -135,8 +108,8 @@ test "a wrong command line or a missing file exits with 2" with scenarios {
 
 test "an option with a value can't be given twice, and nothing is run or written" with scenarios {
   with_tool(() => {
-    save_work("before.json", 100_000)
-    save_work("after.json", 200_000)
+    save_profile("before.json", working_for(100_000))
+    save_profile("after.json", working_for(200_000))
     files = file_names()
     for (command, option) in [
       ("compare before.json after.json --fail-over 10 --fail-over 999", "--fail-over"),
@@ -176,24 +149,6 @@ test "the profile is saved even if the reader goes away" with scenarios {
     expect read_file("out.json") == "{saved_recursive}\n"
   })
 }
-
-// This is what was saved before profiles had lines.
-const saved_without_lines = `{"interval":1,"seed":5,"answer":0,"cycles":43,"tree":{`
-  + `"names":["main","countdown","unused"],"nodes":[`
-  + `{"function":0,"depth":0,"own":6},{"function":1,"depth":1,"own":17},`
-  + `{"function":1,"depth":2,"own":17},{"function":1,"depth":3,"own":3}],"samples":43}}`
-
-const saved_recursive = saved_without_lines.trim_suffix("}")
-  + `,"listing":{"lines":[`
-  + `{"function":0,"number":2,"text":"set r1, 2","own":1,"total":1},`
-  + `{"function":0,"number":3,"text":"call countdown","own":3,"total":40},`
-  + `{"function":0,"number":4,"text":"ret","own":2,"total":2},`
-  + `{"function":1,"number":6,"text":"jeq r1, 0, end","own":3,"total":3},`
-  + `{"function":1,"number":7,"text":"work 10","own":20,"total":20},`
-  + `{"function":1,"number":8,"text":"sub r1, r1, 1","own":2,"total":2},`
-  + `{"function":1,"number":9,"text":"call countdown","own":6,"total":23},`
-  + `{"function":1,"number":11,"text":"ret","own":6,"total":6}],"unsampled_lines":1,`
-  + `"loops":[]}}`
 
 test "a saved profile gives the same report" with scenarios {
   with_tool(() => {
@@ -277,9 +232,9 @@ fn damage(part: Str, changed: Str) {
 
 test "an exact profile with more cycles than samples can't pass a build" with scenarios {
   with_tool(() => {
-    save_work("good", 100_000)
+    save_profile("good", working_for(100_000))
     damage(`"cycles":100002`, `"cycles":300002`)
-    save_work("good", 200_000)
+    save_profile("good", working_for(200_000))
     expect_damaged("the interval is 1, but not every cycle was sampled")
   })
 }
@@ -299,8 +254,7 @@ const three_calls = """
 
 test "a profile with calls, names, lines or loops that no run has is refused" with scenarios {
   with_tool(() => {
-    write_file("p.asm", three_calls)
-    expect run_command("run p.asm -i 1 --seed 1 --save good").exit_code == 0
+    save_profile("good", three_calls)
     for (part, changed, reason) in [
       (`"names":["main","f"]`, `"names":["f","main"]`, "an outermost call isn't main"),
       (`"own":36}`, `"own":18},{"function":1,"depth":1,"own":18}`, "calls is listed twice"),
@@ -336,27 +290,6 @@ test "a profile without lines is refused for a second outermost call" with scena
     expect_damaged("a chain of calls is listed twice")
   })
 }
-
-// main isn't the first function, and calls itself. _f2 has two callers, and the loops overlap.
-const unusual = `{"interval":1,"seed":1,"answer":0,"cycles":72,"tree":{"names":["_f2",`
-  + `"main"],"nodes":[{"function":1,"depth":0,"own":28},{"function":1,"depth":1,"own":14},`
-  + `{"function":0,"depth":2,"own":12},{"function":0,"depth":1,"own":18}],"samples":72},`
-  + `"listing":{"lines":[`
-  + `{"function":0,"number":2,"text":"work 4","own":20,"total":20},`
-  + `{"function":0,"number":3,"text":"ret","own":10,"total":10},`
-  + `{"function":1,"number":5,"text":"add r1, r1, 1","own":3,"total":3},`
-  + `{"function":1,"number":6,"text":"jge r1, 2, out","own":3,"total":3},`
-  + `{"function":1,"number":9,"text":"call _f2","own":6,"total":18},`
-  + `{"function":1,"number":11,"text":"add r2, r2, 1","own":3,"total":3},`
-  + `{"function":1,"number":12,"text":"jlt r2, 2, one","own":3,"total":3},`
-  + `{"function":1,"number":13,"text":"call main","own":6,"total":32},`
-  + `{"function":1,"number":14,"text":"jlt r2, 3, two","own":2,"total":2},`
-  + `{"function":1,"number":15,"text":"jne r0, 0, same","own":1,"total":1},`
-  + `{"function":1,"number":17,"text":"call _f2","own":9,"total":27},`
-  + `{"function":1,"number":18,"text":"ret","own":6,"total":6}],"unsampled_lines":0,"loops":[`
-  + `{"function":1,"first_line":7,"last_line":12,"label":"one","own":12,"total":24},`
-  + `{"function":1,"first_line":8,"last_line":15,"label":"same","own":21,"total":59},`
-  + `{"function":1,"first_line":10,"last_line":14,"label":"two","own":14,"total":40}]}}`
 
 test "a profile that's unusual but sound still opens" with scenarios {
   with_tool(() => {
@@ -470,35 +403,6 @@ test "saving never overwrites the program, and a fault keeps the old profile" wi
   })
 }
 
-const shared_callee = """
-  fn main
-    call a
-    call b
-    ret
-  fn a
-    work 10
-    call b
-    ret
-  fn b
-    work 20
-    ret
-  """
-
-const shared_callee_report = """
-  67 cycles, 67 samples, answer 0 (--interval 1 --seed 1)
-
-  function    own  cycles  margin  samples   total  cycles  margin  samples
-  b         65.7%      44      ±0       44   65.7%      44      ±0       44
-  a         22.4%      15      ±0       15   55.2%      37      ±0       37
-  main      11.9%       8      ±0        8  100.0%      67      ±0       67
-  """
-
-fn unsaved(reason: Str, text: Str) -> CommandResult {
-  CommandResult { ..refused(3, "the profile wasn't saved: {reason}"), stdout: "{text}\n" }
-}
-
-const no_folder = `"missing/p.json": no such file or folder`
-
 test "a profile that can't be saved exits with 3, and is still reported" with scenarios {
   with_tool(() => {
     write_file("p.asm", shared_callee)
@@ -560,8 +464,6 @@ test "a fault gives no report, even if the save would have failed too" with scen
   })
 }
 
-fn file_names() -> List<Text> { main_host().edit_disk(disk => disk.files.keys().sorted()) }
-
 // A save makes six changes to the disk, so in the last cases nothing fails.
 test "whichever step of a save fails, the report is the same and nothing is left" with scenarios {
   with_tool(() => {
@@ -608,8 +510,8 @@ test "whatever fails, the saved profile is the old one or the new one" with scen
 test "a comparison marks what changed" with scenarios {
   with_tool(() => {
     write_file("before.json", saved_recursive)
-    write_file("slow.asm", recursive.replace("work 10", "work 510\n  set r0, 9"))
-    expect run_command("run slow.asm -i 1 --seed 6 --save after.json").exit_code == 0
+    slower = recursive.replace("work 10", "work 510\n  set r0, 9")
+    save_profile("after.json", slower, "-i 1 --seed 6")
     expect run_command("compare before.json after.json") == printed("""
       before: 43 cycles, 43 samples, answer 0 (--interval 1 --seed 5)
       after:  1,045 cycles, 1,045 samples, answer 9 (--interval 1 --seed 6)
@@ -629,12 +531,6 @@ test "a comparison marks what changed" with scenarios {
     expect run_command("compare before.json x") == refused(2, "\"x\": no such file or folder")
   })
 }
-
-const unsampled_short = `{"interval":1000000,"seed":1,"answer":0,"cycles":67,`
-  + `"tree":{"names":["main","a","b"],"nodes":[],"samples":0}}`
-
-const unsampled_long = `{"interval":1000000,"seed":2,"answer":7,"cycles":98,`
-  + `"tree":{"names":["main","b"],"nodes":[],"samples":0}}`
 
 test "a comparison of two runs with no samples says so, in place of its tables" with scenarios {
   with_tool(() => {
@@ -688,14 +584,10 @@ test "a comparison has its tables if just one run has samples" with scenarios {
   })
 }
 
-// The numbers are the own cycles of parse, scan and draw. main has 8.
-fn save_drawing(file: Str, own: (Int, Int, Int)) {
-  write_file(
-    "p.asm",
-    "fn main\ncall parse\ncall draw\nret\nfn parse\nwork {own.0 - 5}\ncall scan\nret\n"
-      + "fn scan\nwork {own.1 - 2}\nret\nfn draw\nwork {own.2 - 2}\nret",
-  )
-  expect run_command("run p.asm -i 1 --seed 1 --save {file}").exit_code == 0
+// A program whose functions have these own cycles. main has 8.
+fn drawing(parse: Int, scan: Int, draw: Int) -> Text {
+  "fn main\ncall parse\ncall draw\nret\nfn parse\nwork {parse - 5}\ncall scan\nret\n"
+    + "fn scan\nwork {scan - 2}\nret\nfn draw\nwork {draw - 2}\nret"
 }
 
 const old_drawing = `{"interval":1,"seed":1,"answer":0,"cycles":100000,"tree":{`
@@ -708,8 +600,8 @@ fn failed_over(text: Str) -> CommandResult { CommandResult { ..printed(text), ex
 test "--fail-over names what's too slow, in the order of the totals, and exits with 4"
     with scenarios {
   with_tool(() => {
-    save_drawing("before.json", (10_000, 10_000, 79_992))
-    save_drawing("after.json", (24_000, 11_000, 78_992))
+    save_profile("before.json", drawing(10_000, 10_000, 79_992))
+    save_profile("after.json", drawing(24_000, 11_000, 78_992))
     expect run_command("compare before.json after.json --fail-over 10") == failed_over("""
       before: 100,000 cycles, 100,000 samples, answer 0 (--interval 1 --seed 1)
       after:  114,000 cycles, 114,000 samples, answer 0 (--interval 1 --seed 1)
@@ -737,7 +629,7 @@ test "--fail-over names what's too slow, in the order of the totals, and exits w
 test "--fail-over passes exactly its percentage, and doesn't judge own cycles" with scenarios {
   with_tool(() => {
     write_file("before.json", old_drawing)
-    save_drawing("after.json", (13_000, 9000, 79_992))
+    save_profile("after.json", drawing(13_000, 9000, 79_992))
     expect run_command("compare before.json after.json --fail-over 10") == printed("""
       before: 100,000 cycles, 100,000 samples, answer 0 (--interval 1 --seed 1)
       after:  102,000 cycles, 102,000 samples, answer 0 (--interval 1 --seed 1)
@@ -765,7 +657,7 @@ test "--fail-over passes exactly its percentage, and doesn't judge own cycles" w
 test "--fail-over fails one cycle past its percentage, even in a faster run" with scenarios {
   with_tool(() => {
     write_file("before.json", old_drawing)
-    save_drawing("after.json", (13_001, 9000, 39_992))
+    save_profile("after.json", drawing(13_001, 9000, 39_992))
     expect run_command("compare --fail-over 10 before.json after.json") == failed_over("""
       before: 100,000 cycles, 100,000 samples, answer 0 (--interval 1 --seed 1)
       after:  62,001 cycles, 62,001 samples, answer 0 (--interval 1 --seed 1)
@@ -823,11 +715,8 @@ test "--fail-over passes a renamed function" with scenarios {
 test "growth from 0 is more than any percentage" with scenarios {
   with_tool(() => {
     callees = "ret\nfn draw\nwork 998\nret\nfn retry\nwork 48\nret"
-    for (file, calls) in [("before", "call draw"), ("after", "call draw\ncall retry")] {
-      write_file("p.asm", "fn main\nwork 995\n{calls}\n{callees}")
-      expect run_command("run p.asm -i 1 --seed 1 --save {file}.json").exit_code == 0
-    }
-
+    save_profile("before.json", "fn main\nwork 995\ncall draw\n{callees}")
+    save_profile("after.json", "fn main\nwork 995\ncall draw\ncall retry\n{callees}")
     expect run_command("compare before.json after.json --fail-over 999") == failed_over("""
       before: 2,000 cycles, 2,000 samples, answer 0 (--interval 1 --seed 1)
       after:  2,053 cycles, 2,053 samples, answer 0 (--interval 1 --seed 1)
@@ -857,8 +746,7 @@ test "--fail-over judges the whole run even if neither run has a sample" with sc
       `{"interval":1000,"seed":1,"answer":0,"cycles":40,`
         + `"tree":{"names":["main"],"nodes":[],"samples":0}}`,
     )
-    write_file("p.asm", "fn main\nwork 49\nret")
-    expect run_command("run p.asm --seed 1 --save after.json").exit_code == 0
+    save_profile("after.json", working_for(49), "--seed 1")
     expect run_command("compare before.json after.json --fail-over 25") == failed_over("""
       before: 40 cycles, 0 samples, answer 0 (--interval 1000 --seed 1)
       after:  51 cycles, 0 samples, answer 0 (--interval 1000 --seed 1)
@@ -876,12 +764,9 @@ test "--fail-over judges the whole run even if neither run has a sample" with sc
 test "--fail-over judges sampled runs" with scenarios {
   with_tool(() => {
     for (file, work, seed) in [("before", 1_999_998, 1), ("after", 3_999_998, 2)] {
-      write_file(
-        "p.asm",
-        "fn main\ncall parse\ncall draw\nret\n"
-          + "fn parse\nwork {work}\nret\nfn draw\nwork 7999990\nret",
-      )
-      expect run_command("run p.asm --seed {seed} --save {file}.json").exit_code == 0
+      program = "fn main\ncall parse\ncall draw\nret\n"
+        + "fn parse\nwork {work}\nret\nfn draw\nwork 7999990\nret"
+      save_profile("{file}.json", program, "--seed {seed}")
     }
 
     expect run_command("compare before.json after.json --fail-over 50") == failed_over("""
@@ -1015,28 +900,6 @@ test "--lines adds nothing to a run with no samples, whether its profile is old 
     expect run_command("report {each("old", "new")}.json --lines") == plain
   })
 }
-
-const nested_loops = """
-  fn main
-    set r1, 2
-  rows:
-    set r2, 3
-  cells:
-    call\thelp   # once for each cell
-    sub r2,r2,1
-    jne r2, 0, cells
-    sub r1,  r1, 1
-    jne r1, 0, rows
-    call help
-    ret
-
-  fn help
-    rem r3, r1, 7
-    ret
-  fn unused
-    work 5
-    ret
-  """
 
 test "--lines adds the loops, each with what it calls" with scenarios {
   with_tool(() => {
@@ -1293,8 +1156,7 @@ test "a saved profile outlives its program, and compares with an older one" with
 
 test "a profile whose loops break the bounds is refused" with scenarios {
   with_tool(() => {
-    write_file("p.asm", nested_loops.replace("rem r3, r1, 7", "top:\njne r3, 0, top"))
-    expect run_command("run p.asm -i 1 --save good").exit_code == 0
+    save_profile("good", nested_loops.replace("rem r3, r1, 7", "top:\njne r3, 0, top"))
     saved = read_file("good") else panic("it was saved")
 
     // help takes 21 of the run's 63 cycles.
