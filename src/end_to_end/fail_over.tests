@@ -14,6 +14,18 @@ fn drawing(parse: Int, scan: Int, draw: Int) -> Text {
     + "fn scan\nwork {scan - 2}\nret\nfn draw\nwork {draw - 2}\nret"
 }
 
+// A profile of 10,000 cycles, in which f has this many of the 1,000 samples and main has the rest.
+fn profile_with(f_samples: Int, seed: Int) -> Text {
+  `{"interval":10,"seed":`
+    + "{seed}"
+    + `,"answer":0,"cycles":10000,"tree":{"names":["main","f"],`
+    + `"nodes":[{"function":0,"depth":0,"own":`
+    + "{1000 - f_samples}"
+    + `},{"function":1,"depth":1,"own":`
+    + "{f_samples}"
+    + `}],"samples":1000}}`
+}
+
 fn failed_over(text: Str) -> CommandResult { CommandResult { ..printed(text), exit_code: 4 } }
 
 test "--fail-over names what's too slow, in the order of the totals, and exits with 4"
@@ -206,6 +218,49 @@ test "--fail-over judges sampled runs" with scenarios {
       draw           8,029,581   8,022,595      -6,986  ±278,342
 
       Slower by more than 50%: parse.
+      """)
+  })
+}
+
+test "--fail-over passes growth that equals its margin, and fails one more sample" with scenarios {
+  with_tool(() => {
+    write_file("before.json", profile_with(f_samples: 5, seed: 1))
+    write_file("after.json", profile_with(f_samples: 39, seed: 2))
+    expect run_command("compare before.json after.json --fail-over 10") == printed("""
+      before: 10,000 cycles, 1,000 samples, answer 0 (--interval 10 --seed 1)
+      after:  10,000 cycles, 1,000 samples, answer 0 (--interval 10 --seed 2)
+
+      cycles     before   after  change  margin
+      whole run  10,000  10,000       0      ±0
+
+      own cycles  before  after  change  margin
+      main         9,950  9,610    -340    ±340
+      f               50    390    +340    ±340
+
+      total cycles  before   after  change  margin
+      f                 50     390    +340    ±340
+      main          10,000  10,000       0    ±172
+
+      No slowdown of more than 10% was found.
+      """)
+
+    write_file("after.json", profile_with(f_samples: 40, seed: 2))
+    expect run_command("compare before.json after.json --fail-over 10") == failed_over("""
+      before: 10,000 cycles, 1,000 samples, answer 0 (--interval 10 --seed 1)
+      after:  10,000 cycles, 1,000 samples, answer 0 (--interval 10 --seed 2)
+
+      cycles     before   after  change  margin
+      whole run  10,000  10,000       0      ±0
+
+      own cycles  before  after  change  margin
+      main         9,950  9,600    -350    ±342  faster
+      f               50    400    +350    ±342  SLOWER
+
+      total cycles  before   after  change  margin
+      f                 50     400    +350    ±342  SLOWER
+      main          10,000  10,000       0    ±172
+
+      Slower by more than 10%: f.
       """)
   })
 }

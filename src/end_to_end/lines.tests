@@ -165,6 +165,81 @@ test "a loop that recurses from two lines counts each sample once" with scenario
   })
 }
 
+// The calls of pong are more than 64 addresses apart, which is more than a word of an AddressSet.
+test "a mutual recursion through overlapping loops counts each sample once" with scenarios {
+  with_tool(() => {
+    skipped = "\n  work 1".repeat(70)
+    write_file(
+      "p.asm",
+      """
+        fn main
+          set r1, 3
+          call ping
+          ret
+        fn ping
+          jeq r1, 0, end
+          sub r1, r1, 1
+        upper:
+          call pong
+        lower:
+          work 5
+          jne r0, 0, upper
+          jump far{skipped}
+        far:
+          call pong
+          jne r0, 0, lower
+        apart:
+          call ping
+          jne r0, 0, apart
+          add r1, r1, 1
+        end:
+          ret
+        fn pong
+        back:
+          call ping
+          jne r0, 0, back
+          ret
+        """,
+    )
+    expect run_command("run p.asm --interval 1 --seed 1 --lines") == printed("""
+      542 cycles, 542 samples, answer 0 (--interval 1 --seed 1)
+
+      function    own  cycles  margin  samples   total  cycles  margin  samples
+      ping      70.1%     380      ±0      380   98.9%     536      ±0      536
+      pong      28.8%     156      ±0      156   85.6%     464      ±0      464
+      main       1.1%       6      ±0        6  100.0%     542      ±0      542
+
+      line                        own  cycles  margin  samples  total  cycles  margin  samples
+      ping:6 jeq r1, 0, end      7.4%      40      ±0       40   7.4%      40      ±0       40
+      ping:7 sub r1, r1, 1       2.4%      13      ±0       13   2.4%      13      ±0       13
+      ping:9 call pong           7.2%      39      ±0       39  60.9%     330      ±0      330
+      ping:11 work 5            12.0%      65      ±0       65  12.0%      65      ±0       65
+      ping:12 jne r0, 0, upper   2.4%      13      ±0       13   2.4%      13      ±0       13
+      ping:13 jump far           2.4%      13      ±0       13   2.4%      13      ±0       13
+      ping:85 call pong          7.2%      39      ±0       39  60.9%     330      ±0      330
+      ping:86 jne r0, 0, lower   2.4%      13      ±0       13   2.4%      13      ±0       13
+      ping:88 call ping          7.2%      39      ±0       39  53.1%     288      ±0      288
+      ping:89 jne r0, 0, apart   2.4%      13      ±0       13   2.4%      13      ±0       13
+      ping:90 add r1, r1, 1      2.4%      13      ±0       13   2.4%      13      ±0       13
+      ping:92 ret               14.8%      80      ±0       80  14.8%      80      ±0       80
+      pong:95 call ping         14.4%      78      ±0       78  82.3%     446      ±0      446
+      pong:96 jne r0, 0, back    4.8%      26      ±0       26   4.8%      26      ±0       26
+      pong:97 ret                9.6%      52      ±0       52   9.6%      52      ±0       52
+      main:2 set r1, 3           0.2%       1      ±0        1   0.2%       1      ±0        1
+      main:3 call ping           0.6%       3      ±0        3  99.4%     539      ±0      539
+      main:4 ret                 0.4%       2      ±0        2   0.4%       2      ±0        2
+
+      Never sampled: 70 lines, at 0 ±0 cycles each.
+
+      loop                own  cycles  margin  samples  total  cycles  margin  samples
+      pong:94-96 back   19.2%     104      ±0      104  83.4%     452      ±0      452
+      ping:10-86 lower  26.4%     143      ±0      143  71.2%     386      ±0      386
+      ping:8-12 upper   21.6%     117      ±0      117  68.6%     372      ±0      372
+      ping:87-89 apart   9.6%      52      ±0       52  54.4%     295      ±0      295
+      """)
+  })
+}
+
 test "loops may overlap, and equal totals go by their labels' lines" with scenarios {
   with_tool(() => {
     write_file(
