@@ -1,28 +1,5 @@
 import ./assembler { assemble }
-
-type Function = Int where 0 <= it < 3
-type Work = Int where 0 <= it <= 9
-type Action = work(Work) | call(Function)
-type Body = List<Action> where it.size <= 4
-type SmallInterval = Int where 1 <= it <= 20
-
-// Any function may call any other, or itself. r1 is how many levels deeper the calls may go.
-fn program_text(bodies: [Body; 3]) -> Text {
-  var text = ""
-  for id, body in bodies {
-    text.add("fn f{id}\n jeq r1, 0, end\n sub r1, r1, 1\n")
-    for action in body {
-      text.add(match action {
-        :work(cycles) => " work {cycles}\n"
-        :call(callee) => " call f{callee}\n"
-      })
-    }
-
-    text.add(" add r1, r1, 1\nend:\n add r0, r0, 1\n ret\n")
-  }
-
-  text + "fn main\n set r1, 3\n call f0\n ret\n"
-}
+import ./generated_programs { Body, Function, SmallInterval, program_text }
 
 // A plain account of that program's run, from the costs in README.md: the stack in every cycle.
 type Trace { stacks: List<List<Int>> = [], calls: Int = 0 }
@@ -31,8 +8,7 @@ fn Trace.spend(edit self, stack: List<Int>, cycles: Int) {
   for _ in 0..cycles { @stacks.push(stack) }
 }
 
-fn Trace.follow(edit self, bodies: [Body; 3], callers: List<Int>, id: Function) {
-  @spend(callers, 3)
+fn Trace.follow(edit self, bodies: [Body; 4], callers: List<Int>, id: Function) {
   @calls += 1
   stack = callers + [id]
   @spend(stack, 1)
@@ -41,7 +17,12 @@ fn Trace.follow(edit self, bodies: [Body; 3], callers: List<Int>, id: Function) 
     for action in bodies[id] {
       match action {
         :work(cycles) => @spend(stack, cycles)
-        :call(callee) => @follow(bodies, stack, callee)
+        :call(callee) => {
+          @spend(stack, 3)
+          @follow(bodies, stack, callee)
+        }
+        :label => {}
+        :jump_back(_) => @spend(stack, 1)
       }
     }
 
@@ -52,15 +33,13 @@ fn Trace.follow(edit self, bodies: [Body; 3], callers: List<Int>, id: Function) 
 }
 
 test "each sample is the stack of its cycle, and sampling doesn't change the run" (
-  bodies: [Body; 3],
+  bodies: [Body; 4],
   interval: SmallInterval,
   seed: Int,
 ) {
-  main_id = 3
+  main_id = 1
   var plain = Trace {}
-  plain.spend([main_id], 1)
-  plain.follow(bodies, [main_id], 0)
-  plain.spend([main_id], 2)
+  plain.follow(bodies, [], main_id)
 
   var schedule = Schedule(interval, seed), sampled = List<List<Int>>()
   loop {
@@ -70,7 +49,7 @@ test "each sample is the stack of its cycle, and sampling doesn't change the run
   found = measure(assemble(program_text(bodies)), interval, seed)
   expect found.cycles == plain.stacks.size and found.answer == plain.calls
   expect found.tree.samples == sampled.size
-  for id in 0..=main_id {
+  for id in 0..bodies.size {
     expect found.tree.own_samples()[id] == sampled.count(stack => stack.last() == id)
     expect found.tree.total_samples()[id] == sampled.count(stack => stack.has(id))
   }
@@ -145,10 +124,10 @@ fn lines_by_cycle(text: Str) -> List<List<Int>> {
       "work" => cycles = words[1].to_int() else panic("work has a number")
       "call" => cycles = 3
       "ret" => cycles = 2
-      "set" => levels = 3
+      "jne" => {}
       "sub" => levels -= 1
       "add" => if words[1] == "r1," { levels += 1 }
-      "jeq" => if levels == 0 {
+      "jeq" => if levels == 4 {
         next += lines[number..].find("end:") else panic("there's an end")
       }
       else => cycles = 0
@@ -166,7 +145,7 @@ fn lines_by_cycle(text: Str) -> List<List<Int>> {
 }
 
 test "each line has the samples of its cycles, and counting them changes nothing else" (
-  bodies: [Body; 3],
+  bodies: [Body; 4],
   interval: SmallInterval,
   seed: Int,
 ) {
