@@ -1,11 +1,11 @@
 #!/bin/sh
 # Times the built program, $PROGRAM, on stacks that keep going down and back up.
-set -eu
+. "$(dirname "$0")/helpers.sh"
 
 # Prints the milliseconds that a run takes.
 time_of() {
   start=$(date +%s%N)
-  timeout 50 "$PROGRAM" run "$@" > out || return
+  jitter run "$@" > out || return
   echo $((($(date +%s%N) - start) / 1000000))
 }
 

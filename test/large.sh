@@ -1,8 +1,8 @@
 #!/bin/sh
-# Runs the built program, $PROGRAM, on the shapes that would be slow if a sample or a total cost as
-# much as the stack is deep, a call as much as the program is wide, or a sample as much as its loops
-# are many.
-set -eu
+# Runs the built program, $PROGRAM, on the largest shapes: the deepest stacks, and the most loops,
+# chains of lines and functions. Each has to give the right answer in good time, and a profile
+# mustn't keep growing with its samples.
+. "$(dirname "$0")/helpers.sh"
 
 # The deepest stack that the machine allows, with 20 million samples at the top of it.
 cat > deep.asm <<'END'
@@ -22,11 +22,11 @@ bottom:
 fn leaf
   ret
 END
-timeout 50 "$PROGRAM" run deep.asm --interval 1 --tree --save deep.json > out
+jitter run deep.asm --interval 1 --tree --save deep.json > out
 grep -qE '^descend .* 20,999,976 .* 21,199,972$' out
 grep -qE '^leaf .* 199,996 .* 199,996$' out
 grep -qF '[99998] descend' out
-timeout 50 "$PROGRAM" report deep.json --tree | cmp - out
+jitter report deep.json --tree | cmp - out
 
 # The same depth, reached through 99,998 functions that each call the next from a loop.
 awk 'BEGIN {
@@ -34,10 +34,10 @@ awk 'BEGIN {
   for (i = 0; i < 99998; i++) print "fn f" i "\ntop:\ncall f" i + 1 "\njne r0, 0, top\nret"
   print "fn f99998\ntop:\nwork 8\nadd r1, r1, 1\njlt r1, 1000000, top\nret"
 }' > chain.asm
-timeout 50 "$PROGRAM" run chain.asm --interval 1 --lines --save chain.json > out
+jitter run chain.asm --interval 1 --lines --save chain.json > out
 grep -qE '^f0:5-7 top .* 4 .* 10,599,988$' out
 grep -qE '^f99998:499996 work 8 .* 8,000,000 .* 8,000,000$' out
-timeout 50 "$PROGRAM" report chain.json --lines | cmp - out
+jitter report chain.json --lines | cmp - out
 
 # A recursion from inside 100,000 loops that all overlap, with 12 million samples in all of them.
 awk 'BEGIN {
@@ -48,7 +48,7 @@ awk 'BEGIN {
   for (i = 0; i < 100000; i++) print "jne r0, 0, l" i
   print "back:\nret"
 }' > loops.asm
-timeout 50 "$PROGRAM" run loops.asm --interval 1 --lines > out
+jitter run loops.asm --interval 1 --lines > out
 grep -qE '^main:200003-200009 hot .* 9,000,000 .* 12,000,000$' out
 grep -qE '^main:3-200010 l0 .* 9,000,001 .* 12,000,001$' out
 grep -qE '^main:200001-300009 l99999 .* 9,100,000 .* 12,100,000$' out
@@ -69,52 +69,23 @@ fn twice
 end:
   ret
 END
-timeout 50 "$PROGRAM" run twice.asm --interval 1000 --seed 1 --save few.json > out
-timeout 50 "$PROGRAM" run twice.asm --interval 10 --seed 1 --save many.json > out
+jitter run twice.asm --interval 1000 --seed 1 --save few.json > out
+jitter run twice.asm --interval 10 --seed 1 --save many.json > out
 test "$(wc -c < many.json)" -lt "$(($(wc -c < few.json) + 300))"
 
 # 100,000 functions, of which one gets slower.
-wide() {
-  awk -v extra="$1" 'BEGIN {
-    print "fn main"
-    for (i = 0; i < 100000; i++) print "call f" i
-    print "ret"
-    for (i = 0; i < 100000; i++) print "fn f" i "\nwork " (i == 777 ? 5000 + extra : 5000) "\nret"
-  }'
-}
-wide 0 > before.asm
-wide 10000 > after.asm
-timeout 50 "$PROGRAM" run before.asm --interval 100 --seed 1 --save before.json > out
-timeout 50 "$PROGRAM" run after.asm --interval 100 --seed 2 --save after.json > out
-timeout 50 "$PROGRAM" compare before.json after.json > out
+wide_program 0 > before.asm
+wide_program 10000 > after.asm
+jitter run before.asm --interval 100 --seed 1 --save before.json > out
+jitter run after.asm --interval 100 --seed 2 --save after.json > out
+jitter compare before.json after.json > out
 test "$(grep -cE '^f777 .*SLOWER$' out)" = 2
 test "$(grep -cE '^f[0-9]+ .*(SLOWER|faster)$' out)" = 2
 
 # Noise makes thousands of the others grow by more than 10%, and none of them is named.
-code=0
-timeout 50 "$PROGRAM" compare before.json after.json --fail-over 10 > judged || code=$?
-test "$code" = 4
+expect_exit 4 compare before.json after.json --fail-over 10 > judged
 printf '\nSlower by more than 10%%: f777.\n' | cat out - | cmp - judged
 
-# A reader that leaves early gives 141, and not 4.
-{ timeout 50 "$PROGRAM" compare before.json after.json --fail-over 10 || echo $? > code; } \
-  | head -n 1 > out
-test "$(cat code)" = 141
-
-# A failed save still gives the whole report, which is far more than a pipe holds. A reader that
-# leaves after one line hides neither the complaint nor the exit code.
-run_unsaved() {
-  code=0
-  timeout 50 "$PROGRAM" run after.asm -i 100 --seed 2 --save missing/p.json 2> err || code=$?
-  echo "exit $code" >> err
-}
-cat > expected <<'END'
-jitter: the profile wasn't saved: "missing/p.json": no such file or folder
-exit 3
-END
-timeout 50 "$PROGRAM" report after.json > out
-run_unsaved | cmp - out
-cmp err expected
-run_unsaved | head -n 1 > out
-cmp err expected
-test ! -e missing
+# That's far more than a pipe holds, so a reader that leaves early gives 141, and not 4.
+record_exit jitter compare before.json after.json --fail-over 10 2> err | head -n 1 > out
+expect_recorded_exit 141

@@ -1,10 +1,20 @@
 #!/bin/sh
 # Tests that a save by the built program, $PROGRAM, costs its user nothing else. These cases need
 # real links, pipes and redirections.
-set -eu
+. "$(dirname "$0")/helpers.sh"
 
 printf 'fn main\n work 998\n ret\n' > text
-"$PROGRAM" run text -i 1 --seed 1 --save profile > report
+jitter run text -i 1 --seed 1 --save profile > report
+
+# A link to the program is still the program.
+ln -s text link.json
+expect_exit 2 run text --save link.json > out
+expect_line text '^fn main$'
+
+# A path that can't be told apart from the program is refused before the run too.
+ln -s loop.json loop.json
+expect_exit 2 run text --save loop.json > out
+test ! -s out
 
 # Saves to out.json, and makes the given change in the middle of the run. The program comes through
 # a named pipe, which holds jitter up after its first checks, and which then gives way to a file.
@@ -12,16 +22,15 @@ save_despite() {
   echo "during the run: $1"
   rm -f p.asm out.json
   mkfifo p.asm
-  timeout 50 "$PROGRAM" run p.asm -i 1 --seed 1 --save out.json > out 2> err &
+  jitter run p.asm -i 1 --seed 1 --save out.json > out 2> err &
   timeout 50 sh -ec "exec > p.asm; cp text new; mv new p.asm; $1; cat text"
-  code=0
-  wait $! || code=$?
+  record_exit wait $!
   cmp out report
 }
 
 expect_failed_save() {
-  test "$code" = 3
-  grep -q "^jitter: the profile wasn't saved: " err
+  expect_recorded_exit 3
+  expect_line err "^jitter: the profile wasn't saved: "
 }
 
 for change in 'ln -s p.asm out.json' 'ln p.asm out.json' 'mv p.asm out.json; ln -s out.json p.asm'
@@ -40,15 +49,13 @@ expect_failed_save
 # Changes that put nothing at risk don't stop the save.
 for change in 'rm p.asm' 'cp p.asm out.json' 'ln -s elsewhere.json out.json'; do
   save_despite "$change"
-  test "$code" = 0
+  expect_recorded_exit 0
   cmp out.json profile
 done
 
 # A save that would replace the file that the report goes to is refused before the run.
 echo earlier > out
-code=0
-"$PROGRAM" run text --save out >> out 2> err || code=$?
-test "$code" = 2
+expect_exit 2 run text --save out >> out
 echo earlier | cmp - out
 echo 'jitter: --save would overwrite the file that standard output goes to' | cmp - err
 
@@ -67,13 +74,12 @@ save_beside_report() {
       : > out
       ln -f out twin
       cp text p.asm
-      code=0
-      eval "{ echo earlier; \"\$PROGRAM\" run p.asm -i 1 --seed 1 --save \"\$path\" 3>&1; } \
-        $redirection out 2> err" || code=$?
+      record_exit eval "{ echo earlier; jitter run p.asm -i 1 --seed 1 --save \"\$path\" 3>&1; } \
+        $redirection out 2> err"
+      expect_recorded_exit "$expected_code"
       cmp p.asm text
       grep -vxFf profile out > rest || true
-      { echo earlier; [ "$code" = 2 ] || cat report; } | cmp - rest
-      test "$code" = "$expected_code"
+      { echo earlier; [ "$expected_code" = 2 ] || cat report; } | cmp - rest
     done
   done
 }
@@ -83,13 +89,35 @@ save_beside_report 3 folder /dev missing/out out/below
 
 # A pipe or a device can take both the profile and the report.
 cat profile report > both
-"$PROGRAM" run text -i 1 --seed 1 --save stream | cmp - both
-"$PROGRAM" run text --save /dev/null > /dev/null
+jitter run text -i 1 --seed 1 --save stream | cmp - both
+jitter run text --save /dev/null > /dev/null
 mkfifo pipe
-timeout 50 "$PROGRAM" run text -i 1 --seed 1 --save pipe > pipe &
+jitter run text -i 1 --seed 1 --save pipe > pipe &
 timeout 50 cmp pipe both
 wait $!
 
 # The path may also come to be the report's file during the run.
 save_despite 'ln out out.json'
 expect_failed_save
+
+# If the report is lost too, there are two complaints. Not every system has /dev/full.
+if [ -w /dev/full ]; then
+  expect_exit 3 run text --save missing/p.json > /dev/full
+  expect_line err "the profile wasn't saved"
+  expect_line err 'the output is incomplete'
+fi
+
+# A failed save still gives the whole report, which is far more than a pipe holds. A reader that
+# leaves after one line hides neither the complaint nor the exit code.
+wide_program 10000 > wide.asm
+jitter run wide.asm -i 100 --seed 2 --save wide.json > out
+failed_save_read_by() {
+  record_exit jitter run wide.asm -i 100 --seed 2 --save missing/p.json 2> err | "$@" > out
+  expect_recorded_exit 3
+  echo "jitter: the profile wasn't saved: \"missing/p.json\": no such file or folder" | cmp - err
+  test ! -e missing
+}
+failed_save_read_by cat
+jitter report wide.json > wide_report
+cmp out wide_report
+failed_save_read_by head -n 1
