@@ -1,8 +1,8 @@
 // Counts the samples of each line and loop while a program runs. It keeps no stack but the latest.
 // A function that calls itself from two lines can reach a new chain of lines in every sample, so a
 // tree of those would never stop growing.
-import ./address_set { AddressSet }
 import ./loop_sums { LoopSums, has_span }
+import ./open_calls { OpenCalls }
 import ./program { Loop }
 
 part proofs/line_counter
@@ -45,17 +45,11 @@ pub spec fn Tallies.are_of(self, loops: [Loop], sampled: [Trail]) -> Bool {
 // A total loses the samples so far when its line or loop starts calling, and gains the samples so
 // far when it stops, which leaves it with those in between. Calls nested in that one add nothing.
 pub type LineCounter {
-  // The address of each call that's in progress, with the outermost first.
-  pub readonly calls: List<Int> = [],
+  pub readonly calls: OpenCalls,
 
-  // For each address, how many times it's in `calls`, and its line's samples.
-  open_calls: List<u32>,
+  // For each address, its line's samples.
   owns: List<Int>,
   totals: List<Int>,
-
-  // The addresses in `calls`, and how many of the calls are in each nest of loops.
-  calling: AddressSet,
-  calls_in_nest: List<u32>,
 
   // What to add to the totals of a loop's lines, so that a sample in several of them counts once.
   corrections: LoopSums,
@@ -63,12 +57,7 @@ pub type LineCounter {
   samples: Size = 0,
   pub readonly sampled: ProofOnly<List<Trail>> = proof_only([]),
 }
-  claim @open_calls.size == @totals.size and @owns.size == @totals.size
-  claim every address, count in @open_calls { count == @calls.count_of(address) }
-  claim every address: Int { @calling.has(address) == @calls.has(address) }
-  claim every nest, count in @calls_in_nest {
-    count == @calls.count(address => @corrections.nests.get(address) == nest)
-  }
+  claim @owns.size == @totals.size and @calls.loops == @corrections.loops
 
 pub spec fn LineCounter.is_for(self, loops: [Loop], code_size: Int) -> Bool {
   @corrections.loops == loops and @totals.size == code_size
@@ -76,12 +65,12 @@ pub spec fn LineCounter.is_for(self, loops: [Loop], code_size: Int) -> Bool {
 
 // What a total would be if every call ended now.
 spec fn LineCounter.line_total(self, address: Int) -> Int {
-  (@totals.get(address) else 0) + if @calls.has(address) { @samples } else { 0 }
+  (@totals.get(address) else 0) + if @calls.addresses.has(address) { @samples } else { 0 }
 }
 
 spec fn LineCounter.loop_total(self, at: Int) -> Int {
   each = @corrections.loops.get(at) else return 0
-  @loop_credit(at) + if has_between(@calls, each.first, each.last) { @samples } else { 0 }
+  @loop_credit(at) + if has_between(@calls.addresses, each.first, each.last) { @samples } else { 0 }
 }
 
 // All that a loop has been credited with so far.
@@ -115,14 +104,12 @@ spec fn LineCounter.has_samples_of(self, other: LineCounter) -> Bool {
 
 pub fn LineCounter.new(loops: [Loop], code_size: Size) -> LineCounter {
   claim result.is_for(loops, code_size) and result.is_right()
-  claim result.sampled.is_empty() and result.calls.is_empty()
+  claim result.sampled.is_empty() and result.calls.addresses.is_empty()
 
   LineCounter {
-    open_calls: List.filled(code_size, u32(0)),
+    calls: OpenCalls(loops, code_size),
     owns: List.filled(code_size, 0),
     totals: List.filled(code_size, 0),
-    calling: AddressSet(code_size),
-    calls_in_nest: List.filled(code_size, u32(0)),
     corrections: LoopSums(loops, code_size),
   }
 }
@@ -134,22 +121,22 @@ pub fn LineCounter.record(edit self, return_addresses: [u32], kept: Size, addres
   spec calls = return_addresses.map(next => Int(next) - 1)
 
   require kept <= return_addresses.size
-  proved require @is_right(), @calls.first_items(kept).is_prefix_of(calls)
+  proved require @is_right(), @calls.addresses.first_items(kept).is_prefix_of(calls)
   claim @is_right() and @is_for(old @corrections.loops, old @totals.size)
-  claim @sampled == old @sampled + [calls + [address]] and @calls == calls
+  claim @sampled == old @sampled + [calls + [address]] and @calls.addresses == calls
 
   @leave_to(kept)
-  for depth in @calls.size..return_addresses.size {
-    invariant @is_right() and @has_samples_of(old self) and @calls == calls[..depth]
+  for depth in @calls.addresses.size..return_addresses.size {
+    invariant @is_right() and @has_samples_of(old self) and @calls.addresses == calls[..depth]
 
     @enter(Int(return_addresses[depth]) - 1)
   }
 
-  prove @calls == calls
+  prove @calls.addresses == calls
   @owns[address] += 1
   @credit(address, 1)
   @samples += 1
-  @sampled = proof_only(@sampled + [@calls + [address]])
+  @sampled = proof_only(@sampled + [@calls.addresses + [address]])
 }
 
 pub fn LineCounter.finish(edit self) -> Tallies {
@@ -165,7 +152,6 @@ pub fn LineCounter.finish(edit self) -> Tallies {
   for address, own in @owns {
     invariant loop_owns.loops == @corrections.loops
     invariant @corrections.loops == before.corrections.loops
-      and @corrections.nests == before.corrections.nests
     invariant every at, each in loop_owns.loops {
       loop_owns.sum_for(at) == own_between(@sampled, each.first, min(each.last, address - 1))
     }
@@ -187,50 +173,50 @@ pub fn LineCounter.finish(edit self) -> Tallies {
 
 fn LineCounter.enter(edit self, address: Int) {
   proved require @is_right()
-  claim @is_right() and @has_samples_of(old self) and @calls == old @calls + [address]
+  claim @is_right()
+    and @has_samples_of(old self)
+    and @calls.addresses == old @calls.addresses + [address]
 
   @credit(address, -@samples)
-  @calling.put(address, true)
   @calls.push(address)
-  @open_calls[address] += 1
-  @calls_in_nest[@corrections.nests[address]] += 1
 }
 
 fn LineCounter.leave(edit self) {
-  proved require @is_right(), not @calls.is_empty()
-  claim @is_right() and @has_samples_of(old self) and @calls == (old @calls)[..old @calls.size - 1]
+  proved require @is_right(), not @calls.addresses.is_empty()
+  claim @is_right()
+    and @has_samples_of(old self)
+    and @calls.addresses == (old @calls.addresses)[..old @calls.addresses.size - 1]
 
-  address = @calls[@calls.size - 1]
-  if @open_calls[address] == 1 { @calling.put(address, false) }
-  _ = @calls.pop()
-  @open_calls[address] -= 1
-  @calls_in_nest[@corrections.nests[address]] -= 1
+  address = @calls.pop()
   @credit(address, @samples)
 }
 
 fn LineCounter.leave_to(edit self, depth: Size) {
   proved require @is_right()
-  claim @is_right() and @has_samples_of(old self) and @calls == (old @calls).first_items(depth)
+  claim @is_right()
+    and @has_samples_of(old self)
+    and @calls.addresses == (old @calls.addresses).first_items(depth)
 
-  while @calls.size > depth { @leave() }
+  while @calls.addresses.size > depth { @leave() }
 }
 
 // Adds to the totals of the line at this address and the loops around it, apart from those that a
 // call in progress is already counting for.
 inline fn LineCounter.credit(edit self, address: Int, samples: Int) {
-  claim @has_samples_of(old self) and @calls == old @calls
+  claim @has_samples_of(old self) and @calls.addresses == old @calls.addresses
   claim @owns == old @owns
   claim every other, total in @totals {
-    is_new = other == address and not @calls.has(address)
+    is_new = other == address and not @calls.addresses.has(address)
     total == (old @totals)[other] + if is_new { samples } else { 0 }
   }
 
   claim every at, each in @corrections.loops {
-    is_new = has_span(each, address, address) and not has_between(@calls, each.first, each.last)
+    is_new =
+      has_span(each, address, address) and not has_between(@calls.addresses, each.first, each.last)
     @loop_credit(at) == (old self).loop_credit(at) + if is_new { samples } else { 0 }
   }
 
-  if @open_calls[address] > 0 { return }
+  if @calls.has(address) { return }
   @totals[address] += samples
   prove every each in @corrections.loops {
     sum_between(@totals, each.first, each.last)
@@ -241,12 +227,12 @@ inline fn LineCounter.credit(edit self, address: Int, samples: Int) {
   }
 
   // That has added to every loop around it. Only in a recursion can one have a call in progress.
-  if @calls_in_nest[@corrections.nests[address]] == 0 { return }
+  if not @calls.may_share_loop_with(address) { return }
 
-  // A loop that has this address and a call in progress has the nearest call above or below it.
+  // A loop that has this address and a call in progress has the nearest call on one side.
   // So take the samples back from the loops that have either, but only once if they have both.
-  (above, below) = (@calling.last_before(address), @calling.first_after(address))
-  if above is some(first) { @corrections.add(first, address, -samples) }
-  if below is some(last) { @corrections.add(address, last, -samples) }
-  if above is some(first) and below is some(last) { @corrections.add(first, last, samples) }
+  (lower, higher) = @calls.neighbors_of(address)
+  if lower is some(first) { @corrections.add(first, address, -samples) }
+  if higher is some(last) { @corrections.add(address, last, -samples) }
+  if lower is some(first) and higher is some(last) { @corrections.add(first, last, samples) }
 }

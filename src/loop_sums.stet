@@ -9,12 +9,8 @@ type Span { first: Size, last: Size }
 pub type LoopSums {
   pub readonly loops: [Loop],
 
-  // For each address, one more than the last address of any loop that starts there or before.
+  // How far the loops reach from each address, to pass over a span that's in none of them.
   reach: List<Size>,
-
-  // For each address, where its nest starts. A nest is a stretch of code that's held together by
-  // loops, or else a single instruction, so no loop reaches from one into another.
-  pub readonly nests: List<u32>,
 
   // Amounts wait here, and are shared out among the loops in batches.
   pending: Map<Span, Int> = Map(),
@@ -24,14 +20,7 @@ pub type LoopSums {
   claim every i in 0..@loops.size {
     every earlier in 0..i { @loops[earlier].first <= @loops[i].first }
   }
-  claim every each in @loops { each.last < @reach.size }
-  claim every each in @loops {
-    every address in each.first..each.last + 1 { each.last < @reach[address] }
-  }
-  claim @nests.size == @reach.size
-  claim every each in @loops {
-    every address in each.first..each.last + 1 { @nests[address] == @nests[each.first] }
-  }
+  claim is_reach_of(@reach, @loops)
 
 pub spec fn has_span(around: Loop, first: Int, last: Int) -> Bool {
   around.first <= first and last <= around.last
@@ -51,22 +40,25 @@ pub spec fn LoopSums.sum_for(self, at: Int) -> Int {
   @sums[at] + sum_inside(@pending.entry_list(), @loops[at].first, @loops[at].last)
 }
 
-pub fn LoopSums.new(loops: [Loop], code_size: Size) -> LoopSums {
+pub spec fn is_reach_of(reach: [Size], loops: [Loop]) -> Bool {
+  every each in loops {
+    each.last < reach.size
+      and every address in each.first..each.last + 1 { each.last < reach[address] }
+  }
+}
+
+// Returns, for each address, one more than the last address of any loop that starts there or
+// before.
+pub fn reach_of(loops: [Loop], code_size: Size) -> List<Size> {
   require every i in 1..loops.size { loops[i - 1].first <= loops[i].first }
   require every each in loops { each.first <= each.last < code_size }
-  claim result.loops == loops and every at in 0..loops.size { result.sum_for(at) == 0 }
+  claim result.size == code_size and is_reach_of(result, loops)
 
   var reach = List<Size>(), furthest: Size = 0, started = 0
-  var nests = List<u32>()
   for address in 0..code_size {
     invariant every each in loops[..started] { each.last < furthest }
     invariant every each in loops { address <= each.first or each.last < furthest }
-    invariant nests.size == address
-    invariant every each in loops {
-      every inside in each.first..min(each.last + 1, address) { nests[inside] == nests[each.first] }
-    }
 
-    nests.push(if address < furthest { nests[address - 1] } else { u32(address) })
     while started < loops.size and loops[started].first <= address {
       furthest = max(furthest, loops[started].last + 1)
       started += 1
@@ -75,14 +67,20 @@ pub fn LoopSums.new(loops: [Loop], code_size: Size) -> LoopSums {
     reach.push(furthest)
   }
 
-  LoopSums { loops, reach, nests, sums: List.filled(loops.size, 0) }
+  reach
+}
+
+pub fn LoopSums.new(loops: [Loop], code_size: Size) -> LoopSums {
+  require every i in 1..loops.size { loops[i - 1].first <= loops[i].first }
+  claim result.loops == loops and every at in 0..loops.size { result.sum_for(at) == 0 }
+
+  LoopSums { loops, reach: reach_of(loops, code_size), sums: List.filled(loops.size, 0) }
 }
 
 // Adds an amount to each loop that has both of these addresses.
 pub fn LoopSums.add(edit self, first: Size, last: Size, amount: Int) {
   require first <= last
   claim @loops == old @loops
-  claim @nests == old @nests
   claim every at, each in @loops {
     @sum_for(at) == (old self).sum_for(at) + if has_span(each, first, last) { amount } else { 0 }
   }

@@ -86,7 +86,7 @@ pub fn measure(
     invariant if counter is some(lines) {
       lines.is_for(program.loops, program.code.size)
         and lines.is_right()
-        and lines.calls == machine.return_addresses.map(next => Int(next) - 1)
+        and lines.calls.addresses == machine.return_addresses.map(next => Int(next) - 1)
         and lines.sampled == drawn().map(cycle => trail_in(program, cycle))
     }
 
