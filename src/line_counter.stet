@@ -42,41 +42,61 @@ pub spec fn Tallies.are_of(self, loops: [Loop], sampled: [Trail]) -> Bool {
     and every at, tally in @loops { tally.is_of(sampled, loops[at].first, loops[at].last) }
 }
 
-// A total loses the samples so far when its line or loop starts calling, and gains the samples so
-// far when it stops, which leaves it with those in between. Calls nested in that one add nothing.
+// A sample is credited to its running line at once. A line that's calling is credited when its
+// outermost call ends, with all the samples since that began, so a call that lasts costs nothing.
 pub type LineCounter {
   pub readonly calls: OpenCalls,
 
-  // For each address, its line's samples.
+  // For each address, the samples that its line has been credited with.
   owns: List<Int>,
   totals: List<Int>,
 
-  // What to add to the totals of a loop's lines, so that a sample in several of them counts once.
-  corrections: LoopSums,
+  // For each address that's calling, the number of samples before its outermost call began.
+  calling_since: List<Int>,
+
+  // A sample can be in several of a loop's lines, but counts once in the loop. So a loop's total is
+  // the sum of its lines' totals, less these repeats.
+  repeats: LoopSums,
 
   samples: Size = 0,
   pub readonly sampled: ProofOnly<List<Trail>> = proof_only([]),
 }
-  claim @owns.size == @totals.size and @calls.loops == @corrections.loops
+  claim @owns.size == @totals.size and @calling_since.size == @totals.size
+  claim @calls.loops == @repeats.loops
 
 pub spec fn LineCounter.is_for(self, loops: [Loop], code_size: Int) -> Bool {
-  @corrections.loops == loops and @totals.size == code_size
+  @repeats.loops == loops and @totals.size == code_size
+}
+
+// The samples that a stretch of code will be credited with when its calls end.
+spec fn LineCounter.owed_to(self, first: Int, last: Int) -> Int {
+  outermost = outermost_between(@calls.addresses, first, last) else return 0
+  @samples - (@calling_since.get(outermost) else 0)
+}
+
+spec fn outermost_between(calls: [Int], first: Int, last: Int) -> Int? {
+  claim (result is not none) == has_between(calls, first, last)
+  claim if result is some(found) { first <= found <= last and calls.has(found) }
+
+  innermost = try calls.last()
+  if outermost_between(calls[..calls.size - 1], first, last) is some(outer) { return outer }
+  if first <= innermost <= last { innermost } else { none }
 }
 
 // What a total would be if every call ended now.
 spec fn LineCounter.line_total(self, address: Int) -> Int {
-  (@totals.get(address) else 0) + if @calls.addresses.has(address) { @samples } else { 0 }
+  (@totals.get(address) else 0) + @owed_to(address, address)
 }
 
 spec fn LineCounter.loop_total(self, at: Int) -> Int {
-  each = @corrections.loops.get(at) else return 0
-  @loop_credit(at) + if has_between(@calls.addresses, each.first, each.last) { @samples } else { 0 }
+  each = @repeats.loops.get(at) else return 0
+  @loop_credit(at) + @owed_to(each.first, each.last)
 }
 
 // All that a loop has been credited with so far.
 spec fn LineCounter.loop_credit(self, at: Int) -> Int {
-  each = @corrections.loops.get(at) else return 0
-  sum_between(@totals, each.first, each.last) + @corrections.sum_for(at)
+  each = @repeats.loops.get(at) else return 0
+  sum_between(@totals, each.first, each.last) - @repeats.sum_for(at)
 }
 
 spec fn sum_between(amounts: [Int], first: Int, last: Int) -> Int {
@@ -91,13 +111,13 @@ pub spec fn LineCounter.is_right(self) -> Bool {
     own == own_between(@sampled, address, address)
       and @line_total(address) == total_between(@sampled, address, address)
   }
-    and every at, each in @corrections.loops {
+    and every at, each in @repeats.loops {
       @loop_total(at) == total_between(@sampled, each.first, each.last)
     }
 }
 
 spec fn LineCounter.has_samples_of(self, other: LineCounter) -> Bool {
-  @is_for(other.corrections.loops, other.totals.size)
+  @is_for(other.repeats.loops, other.totals.size)
     and @samples == other.samples
     and @sampled == other.sampled
 }
@@ -110,7 +130,8 @@ pub fn LineCounter.new(loops: [Loop], code_size: Size) -> LineCounter {
     calls: OpenCalls(loops, code_size),
     owns: List.filled(code_size, 0),
     totals: List.filled(code_size, 0),
-    corrections: LoopSums(loops, code_size),
+    calling_since: List.filled(code_size, 0),
+    repeats: LoopSums(loops, code_size),
   }
 }
 
@@ -122,7 +143,7 @@ pub fn LineCounter.record(edit self, return_addresses: [u32], kept: Size, addres
 
   require kept <= return_addresses.size
   proved require @is_right(), @calls.addresses.first_items(kept).is_prefix_of(calls)
-  claim @is_right() and @is_for(old @corrections.loops, old @totals.size)
+  claim @is_right() and @is_for(old @repeats.loops, old @totals.size)
   claim @sampled == old @sampled + [calls + [address]] and @calls.addresses == calls
 
   @leave_to(kept)
@@ -142,33 +163,47 @@ pub fn LineCounter.record(edit self, return_addresses: [u32], kept: Size, addres
 pub fn LineCounter.finish(edit self) -> Tallies {
   proved require @is_right()
   claim result.lines.size == old @totals.size
-  claim result.are_of(old @corrections.loops, old @sampled)
+  claim result.are_of(old @repeats.loops, old @sampled)
 
   @leave_to(0)
 
-  // Once its lines' totals are added to it, a loop's correction is its total.
-  var loop_owns = LoopSums(@corrections.loops, @totals.size)
-  spec before = self
-  for address, own in @owns {
-    invariant loop_owns.loops == @corrections.loops
-    invariant @corrections.loops == before.corrections.loops
-    invariant every at, each in loop_owns.loops {
-      loop_owns.sum_for(at) == own_between(@sampled, each.first, min(each.last, address - 1))
-    }
-
-    invariant every at, each in loop_owns.loops {
-      @corrections.sum_for(at)
-        == before.corrections.sum_for(at) + sum_between(@totals[..address], each.first, each.last)
-    }
-
-    loop_owns.add(address, address, own)
-    @corrections.add(address, address, @totals[address])
+  owns = sum_in_each(@repeats.loops, @owns)
+  line_totals = sum_in_each(@repeats.loops, @totals)
+  prove every each in @repeats.loops {
+    sum_between(@owns, each.first, each.last) == own_between(@sampled, each.first, each.last)
+  } by {
+    owns_add_up(@owns, @sampled, each.first, each.last)
   }
 
-  (own, total) = (loop_owns.finish(), @corrections.finish())
-  loops = List.filled_by(own.size, at => Tally { own: own[at], total: total[at] })
-  lines = List.filled_by(@owns.size, at => Tally { own: @owns[at], total: @totals[at] })
-  Tallies { lines, loops }
+  repeats = @repeats.finish()
+  Tallies {
+    lines: List.filled_by(@owns.size, at => Tally { own: @owns[at], total: @totals[at] }),
+    loops: List.filled_by(repeats.size, at => Tally {
+      own: owns[at],
+      total: line_totals[at] - repeats[at],
+    }),
+  }
+}
+
+// Returns, for each loop, the sum of its lines' amounts. Many loops may have the same lines, so
+// this goes by running sums.
+fn sum_in_each(loops: [Loop], amounts: [Int]) -> List<Int> {
+  require every each in loops { each.first <= each.last < amounts.size }
+  claim result.size == loops.size
+  claim every at, each in loops { result[at] == sum_between(amounts, each.first, each.last) }
+
+  var sum_before: List<Int> = [0]
+  for address, amount in amounts {
+    invariant sum_before.size == address + 1
+    invariant every each in loops {
+      sum_between(amounts[..address], each.first, each.last)
+        == sum_before[min(each.last + 1, address)] - sum_before[min(each.first, address)]
+    }
+
+    sum_before.push(sum_before[address] + amount)
+  }
+
+  loops.map(each => sum_before[each.last + 1] - sum_before[each.first])
 }
 
 fn LineCounter.enter(edit self, address: Int) {
@@ -177,7 +212,7 @@ fn LineCounter.enter(edit self, address: Int) {
     and @has_samples_of(old self)
     and @calls.addresses == old @calls.addresses + [address]
 
-  @credit(address, -@samples)
+  if not @calls.has(address) { @calling_since[address] = @samples }
   @calls.push(address)
 }
 
@@ -188,7 +223,7 @@ fn LineCounter.leave(edit self) {
     and @calls.addresses == (old @calls.addresses)[..old @calls.addresses.size - 1]
 
   address = @calls.pop()
-  @credit(address, @samples)
+  @credit(address, @samples - @calling_since[address])
 }
 
 fn LineCounter.leave_to(edit self, depth: Size) {
@@ -204,13 +239,13 @@ fn LineCounter.leave_to(edit self, depth: Size) {
 // call in progress is already counting for.
 inline fn LineCounter.credit(edit self, address: Int, samples: Int) {
   claim @has_samples_of(old self) and @calls.addresses == old @calls.addresses
-  claim @owns == old @owns
+  claim @owns == old @owns and @calling_since == old @calling_since
   claim every other, total in @totals {
     is_new = other == address and not @calls.addresses.has(address)
     total == (old @totals)[other] + if is_new { samples } else { 0 }
   }
 
-  claim every at, each in @corrections.loops {
+  claim every at, each in @repeats.loops {
     is_new =
       has_span(each, address, address) and not has_between(@calls.addresses, each.first, each.last)
     @loop_credit(at) == (old self).loop_credit(at) + if is_new { samples } else { 0 }
@@ -218,7 +253,7 @@ inline fn LineCounter.credit(edit self, address: Int, samples: Int) {
 
   if @calls.has(address) { return }
   @totals[address] += samples
-  prove every each in @corrections.loops {
+  prove every each in @repeats.loops {
     sum_between(@totals, each.first, each.last)
       == sum_between(old @totals, each.first, each.last)
         + if has_span(each, address, address) { samples } else { 0 }
@@ -230,9 +265,9 @@ inline fn LineCounter.credit(edit self, address: Int, samples: Int) {
   if not @calls.may_share_loop_with(address) { return }
 
   // A loop that has this address and a call in progress has the nearest call on one side.
-  // So take the samples back from the loops that have either, but only once if they have both.
+  // So these samples are repeats in the loops that have either, but only once if they have both.
   (lower, higher) = @calls.neighbors_of(address)
-  if lower is some(first) { @corrections.add(first, address, -samples) }
-  if higher is some(last) { @corrections.add(address, last, -samples) }
-  if lower is some(first) and higher is some(last) { @corrections.add(first, last, samples) }
+  if lower is some(first) { @repeats.add(first, address, samples) }
+  if higher is some(last) { @repeats.add(address, last, samples) }
+  if lower is some(first) and higher is some(last) { @repeats.add(first, last, -samples) }
 }
