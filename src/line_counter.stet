@@ -146,7 +146,7 @@ pub fn LineCounter.record(edit self, return_addresses: [u32], kept: Size, addres
   claim @is_right() and @is_for(old @repeats.loops, old @totals.size)
   claim @sampled == old @sampled + [calls + [address]] and @calls.addresses == calls
 
-  @leave_to(kept)
+  if kept < @calls.addresses.size { @leave_to(kept) }  // Many samples have no call to end.
   for depth in @calls.addresses.size..return_addresses.size {
     invariant @is_right() and @has_samples_of(old self) and @calls.addresses == calls[..depth]
 
@@ -155,7 +155,7 @@ pub fn LineCounter.record(edit self, return_addresses: [u32], kept: Size, addres
 
   prove @calls.addresses == calls
   @owns[address] += 1
-  @credit(address, 1)
+  if not @calls.has(address) { @credit(address, 1) }
   @samples += 1
   @sampled = proof_only(@sampled + [@calls.addresses + [address]])
 }
@@ -223,7 +223,7 @@ fn LineCounter.leave(edit self) {
     and @calls.addresses == (old @calls.addresses)[..old @calls.addresses.size - 1]
 
   address = @calls.pop()
-  @credit(address, @samples - @calling_since[address])
+  if not @calls.has(address) { @credit(address, @samples - @calling_since[address]) }
 }
 
 fn LineCounter.leave_to(edit self, depth: Size) {
@@ -235,14 +235,14 @@ fn LineCounter.leave_to(edit self, depth: Size) {
   while @calls.addresses.size > depth { @leave() }
 }
 
-// Adds to the totals of the line at this address and the loops around it, apart from those that a
-// call in progress is already counting for.
+// Adds to the total of a line that isn't calling, and to those of the loops around it. A loop that
+// has a call in progress is left out, since it will get these samples when that call ends.
 inline fn LineCounter.credit(edit self, address: Int, samples: Int) {
+  proved require not @calls.addresses.has(address)
   claim @has_samples_of(old self) and @calls.addresses == old @calls.addresses
   claim @owns == old @owns and @calling_since == old @calling_since
   claim every other, total in @totals {
-    is_new = other == address and not @calls.addresses.has(address)
-    total == (old @totals)[other] + if is_new { samples } else { 0 }
+    total == (old @totals)[other] + if other == address { samples } else { 0 }
   }
 
   claim every at, each in @repeats.loops {
@@ -251,7 +251,6 @@ inline fn LineCounter.credit(edit self, address: Int, samples: Int) {
     @loop_credit(at) == (old self).loop_credit(at) + if is_new { samples } else { 0 }
   }
 
-  if @calls.has(address) { return }
   @totals[address] += samples
   prove every each in @repeats.loops {
     sum_between(@totals, each.first, each.last)
