@@ -23,7 +23,7 @@ spec fn summarizes(summary: [u64], level: [u64]) -> Bool {
 
 pub spec fn AddressSet.has(self, address: Int) -> Bool { is_set(@levels.first() else [], address) }
 
-// Makes an empty set for the addresses below `size`.
+// Makes an empty set for the addresses less than `size`.
 pub fn AddressSet.new(size: Size) -> AddressSet {
   claim every address: Int { not result.has(address) }
 
@@ -105,7 +105,7 @@ fn AddressSet.last_in_level(self, height: Size, at: Size) -> Size? {
   }
 
   level = @levels[height]
-  near = bits_below(level[at / 64], at % 64)
+  near = lower_bits(level[at / 64], at % 64)
   if near != 0 { return at / 64 * 64 + highest_bit(near) }
   if level.size == 1 { return none }
 
@@ -125,7 +125,7 @@ fn AddressSet.first_in_level(self, height: Size, at: Size) -> Size? {
   }
 
   level = @levels[height]
-  near = bits_above(level[at / 64], at % 64)
+  near = higher_bits(level[at / 64], at % 64)
   if near != 0 { return at / 64 * 64 + lowest_bit(near) }
   if level.size == 1 { return none }
 
@@ -147,13 +147,13 @@ inline fn with_bit(word: u64, bit: Bit, value: Bool) -> u64 {
   if value { word | (u64(1) << bit) } else { word & ~(u64(1) << bit) }
 }
 
-inline fn bits_below(word: u64, bit: Bit) -> u64 {
+inline fn lower_bits(word: u64, bit: Bit) -> u64 {
   claim every k in 0..64 { has_bit(result, k) == (k < bit and has_bit(word, k)) }
 
   word & ((u64(1) << bit) - 1)
 }
 
-inline fn bits_above(word: u64, bit: Bit) -> u64 {
+inline fn higher_bits(word: u64, bit: Bit) -> u64 {
   claim every k in 0..64 { has_bit(result, k) == (k > bit and has_bit(word, k)) }
 
   word & (~u64(1) <<% bit)

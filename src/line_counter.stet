@@ -27,19 +27,19 @@ pub spec fn total_between(sampled: [Trail], first: Int, last: Int) -> Int {
 }
 
 // The samples in which a line or a loop was running, and those in which it was running or calling.
-pub data Tally { own: Int, total: Int }
+pub data Hits { own: Int, total: Int }
 
-pub spec fn Tally.is_of(self, sampled: [Trail], first: Int, last: Int) -> Bool {
+pub spec fn Hits.is_of(self, sampled: [Trail], first: Int, last: Int) -> Bool {
   @own == own_between(sampled, first, last) and @total == total_between(sampled, first, last)
 }
 
 // One for each address, and one for each of the program's loops.
-pub data Tallies { lines: List<Tally>, loops: List<Tally> }
+pub data ProgramHits { lines: List<Hits>, loops: List<Hits> }
 
-pub spec fn Tallies.are_of(self, loops: [Loop], sampled: [Trail]) -> Bool {
+pub spec fn ProgramHits.are_of(self, loops: [Loop], sampled: [Trail]) -> Bool {
   @loops.size == loops.size
-    and every address, tally in @lines { tally.is_of(sampled, address, address) }
-    and every at, tally in @loops { tally.is_of(sampled, loops[at].first, loops[at].last) }
+    and every address, hits in @lines { hits.is_of(sampled, address, address) }
+    and every at, hits in @loops { hits.is_of(sampled, loops[at].first, loops[at].last) }
 }
 
 // A sample is credited to its running line at once. A line that's calling is credited when its
@@ -160,7 +160,7 @@ pub fn LineCounter.record(edit self, return_addresses: [u32], kept: Size, addres
   @sampled = proof_only(@sampled + [@calls.addresses + [address]])
 }
 
-pub fn LineCounter.finish(edit self) -> Tallies {
+pub fn LineCounter.finish(edit self) -> ProgramHits {
   proved require @is_right()
   claim result.lines.size == old @totals.size
   claim result.are_of(old @repeats.loops, old @sampled)
@@ -176,9 +176,9 @@ pub fn LineCounter.finish(edit self) -> Tallies {
   }
 
   repeats = @repeats.finish()
-  Tallies {
-    lines: List.filled_by(@owns.size, at => Tally { own: @owns[at], total: @totals[at] }),
-    loops: List.filled_by(repeats.size, at => Tally {
+  ProgramHits {
+    lines: List.filled_by(@owns.size, at => Hits { own: @owns[at], total: @totals[at] }),
+    loops: List.filled_by(repeats.size, at => Hits {
       own: owns[at],
       total: line_totals[at] - repeats[at],
     }),

@@ -28,10 +28,10 @@ test "a line that's calling twice over, and running too, counts that sample once
   steps: List<Step> = [:sample(0), :call(2), :call(2), :sample(2), :back, :sample(1), :sample(1)]
   var counter = follow(LineCounter([], 3), steps).0
   expect counter.finish().lines
-    == [Tally { own: 1, total: 1 }, Tally { own: 2, total: 2 }, Tally { own: 1, total: 3 }]
+    == [Hits { own: 1, total: 1 }, Hits { own: 2, total: 2 }, Hits { own: 1, total: 3 }]
 }
 
-test "the tallies agree with a plain list of every sample" (
+test "the hits agree with a plain list of every sample" (
   ends: List<(Address, Address)>,
   steps: List<Step>,
 ) {
@@ -40,17 +40,17 @@ test "the tallies agree with a plain list of every sample" (
     .sorted_by(made => made.first)
   (followed, sampled) = follow(LineCounter(loops, code_size), steps)
   var counter = followed
-  tallies = counter.finish()
-  expect tallies.lines.size == code_size and tallies.loops.size == loops.size
-  for at, tally in tallies.loops {
+  counted = counter.finish()
+  expect counted.lines.size == code_size and counted.loops.size == loops.size
+  for at, hits in counted.loops {
     (first, last) = (loops[at].first, loops[at].last)
-    expect tally.own == sampled.count(trail => first <= trail[trail.size - 1] <= last)
-    expect tally.total == sampled.count(trail => trail.any(address => first <= address <= last))
+    expect hits.own == sampled.count(trail => first <= trail[trail.size - 1] <= last)
+    expect hits.total == sampled.count(trail => trail.any(address => first <= address <= last))
   }
 
-  for address, tally in tallies.lines {
-    expect tally.own == sampled.count(trail => trail.last() == address)
-    expect tally.total == sampled.count(trail => trail.has(address))
+  for address, hits in counted.lines {
+    expect hits.own == sampled.count(trail => trail.last() == address)
+    expect hits.total == sampled.count(trail => trail.has(address))
   }
 }
 
@@ -65,8 +65,8 @@ test "every loop counts a sample once, wherever three calls and the running line
   trail: List<Address> = [each(0..4), each(0..4), each(0..4), each(0..4)]
   steps: List<Step> = [:call(trail[0]), :call(trail[1]), :call(trail[2]), :sample(trail[3])]
   var counter = follow(LineCounter(loops, 4), steps + steps[3..]).0
-  for at, tally in counter.finish().loops {
+  for at, hits in counter.finish().loops {
     is_hit = trail.any(address => loops[at].first <= address <= loops[at].last)
-    expect tally.total == if is_hit { 2 } else { 0 }
+    expect hits.total == if is_hit { 2 } else { 0 }
   }
 }

@@ -1,7 +1,7 @@
 // The lines and loops that were sampled, with their counts and all that's needed to name them.
 import json { Json }
 import ./call_tree { CallTree }
-import ./line_counter { Tallies, Trail, own_between, total_between }
+import ./line_counter { ProgramHits, Trail, own_between, total_between }
 import ./program { FunctionId, Program }
 
 pub data Line { function: FunctionId, number: Int, text: Text, own: Size, total: Size }
@@ -45,33 +45,37 @@ spec fn are_loops_of(loops: [Loop], all: [program.Loop], sampled: [Trail]) -> Bo
   }
 }
 
-pub fn Listing.of(program: Program, tallies: Tallies, sampled: ProofOnly<List<Trail>>) -> Listing {
-  proved require tallies.lines.size == program.code.size, tallies.are_of(program.loops, sampled)
+pub fn Listing.of(
+  program: Program,
+  counted: ProgramHits,
+  sampled: ProofOnly<List<Trail>>,
+) -> Listing {
+  proved require counted.lines.size == program.code.size, counted.are_of(program.loops, sampled)
   claim result.is_of(program, sampled)
 
   (lines, loops) =
-    (sampled_lines(program, tallies, sampled), sampled_loops(program, tallies, sampled))
-  Listing { lines, unsampled_lines: tallies.lines.size - lines.size, loops }
+    (sampled_lines(program, counted, sampled), sampled_loops(program, counted, sampled))
+  Listing { lines, unsampled_lines: counted.lines.size - lines.size, loops }
 }
 
 fn sampled_lines(
   program: Program,
-  tallies: Tallies,
+  counted: ProgramHits,
   sampled: ProofOnly<List<Trail>>,
 ) -> List<Line> {
-  proved require tallies.are_of(program.loops, sampled)
-  claim are_lines_of(result, program, sampled, tallies.lines.size)
+  proved require counted.are_of(program.loops, sampled)
+  claim are_lines_of(result, program, sampled, counted.lines.size)
 
   written = program.written.lines()
   var lines = List<Line>()
-  for address, tally in tallies.lines {
-    if tally.total == 0 { continue }
+  for address, hits in counted.lines {
+    if hits.total == 0 { continue }
     lines.push(Line {
       function: program.function_at(address),
       number: program.line_numbers[address],
       text: written[address].words().list().join(" "),
-      own: tally.own,
-      total: tally.total,
+      own: hits.own,
+      total: hits.total,
     })
   }
 
@@ -80,23 +84,23 @@ fn sampled_lines(
 
 fn sampled_loops(
   program: Program,
-  tallies: Tallies,
+  counted: ProgramHits,
   sampled: ProofOnly<List<Trail>>,
 ) -> List<Loop> {
-  proved require tallies.are_of(program.loops, sampled)
+  proved require counted.are_of(program.loops, sampled)
   claim are_loops_of(result, program.loops, sampled)
 
   var loops = List<Loop>()
-  for at, tally in tallies.loops {
-    if tally.total == 0 { continue }
+  for at, hits in counted.loops {
+    if hits.total == 0 { continue }
     found = program.loops[at]
     loops.push(Loop {
       function: program.function_at(found.first),
       first_line: found.line_number,
       last_line: program.line_numbers[found.last],
       label: found.label,
-      own: tally.own,
-      total: tally.total,
+      own: hits.own,
+      total: hits.total,
     })
   }
 

@@ -101,7 +101,8 @@ pub fn LoopSums.finish(edit self) -> List<Int> {
   @sums
 }
 
-// Goes up the program. At each loop, `by_last` has the spans that don't start above it.
+// Goes through the loops from the last to the first. At each one, `by_last` has the spans that
+// start at its first address or a higher one.
 fn LoopSums.settle(edit self) {
   claim @loops == old @loops and @reach == old @reach and @pending.is_empty()
   claim every at, sum in @sums { sum == (old self).sum_for(at) }
@@ -126,7 +127,7 @@ fn LoopSums.settle(edit self) {
       _ = waiting.pop()
     }
 
-    // The spans that are still waiting start above this loop, so they aren't inside it.
+    // The spans that are still waiting start at lower addresses, so they aren't inside this loop.
     prove sum_inside(all, each.first, each.last)
       == sum_inside(all[waiting.size..], each.first, each.last)
     @sums[at] += by_last.through(each.last)
