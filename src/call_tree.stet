@@ -12,6 +12,7 @@ pub type Stack = List<FunctionId>
 pub data Node { function: FunctionId, depth: u32, own: Size }
 
 // Each node is followed by its callees, as in an indented listing, so the tree needs no links.
+// src/saved_profile.stet lists its rules along with the other checks on a saved profile.
 pub type CallTree {
   pub readonly names: List<Text>,
   pub readonly nodes: List<Node>,

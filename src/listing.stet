@@ -1,4 +1,5 @@
 // The lines and loops that were sampled, with their counts and all that's needed to name them.
+// src/saved_profile.stet lists their rules along with the other checks on a saved profile.
 import json { Json }
 import ./call_tree { CallTree }
 import ./line_counter { ProgramHits, Trail, own_between, total_between }

@@ -1,13 +1,12 @@
 // The command line, and all of the program's input and output.
 import cli
 import io
-import json
 import system
 import ./assembler
 import ./comparison { Percent }
-import ./damage
 import ./profile { Profile }
 import ./report
+import ./saved_profile
 import ./schedule { Interval }
 
 // Samples a program for an invented machine at random moments, and reports where its cycles go.
@@ -134,8 +133,6 @@ fn would_replace_output(out: Path) -> Bool {
   io.exists(out) and io.stat_no_follow(out)?.kind == :file and io.is_same_file(out, "/dev/stdout")
 }
 
-fn as_saved(measured: Profile) -> Text { json.encode(measured) + "\n" }
-
 fn save(program: Path, out: Path, measured: Profile) {
   // Paths can change during a run, so a save goes only by what it has found out for itself.
   claim before io.save_or_print(written, _) {
@@ -156,9 +153,9 @@ fn save(program: Path, out: Path, measured: Profile) {
   {
     // For these two names, save_or_print would end the tool without a word at a closed pipe.
     if out.display() is "/dev/stdout" | "/dev/fd/1" {
-      io.write_stdout(as_saved(measured))
+      io.write_stdout(saved_profile.encode(measured))
     } else {
-      io.save_or_print(out, add => add(as_saved(measured)))
+      io.save_or_print(out, add => add(saved_profile.encode(measured)))
     }
   } catch e {
     fail failed_save("{e}")
@@ -171,17 +168,10 @@ fn failed_save(reason: Str) -> Failure {
 
 fn load(file: cli.File) -> Profile {
   saved = io.read(file.path()) catch e { fail Failure { trouble: :bad_input, message: "{e}" } }
-  from_saved(file.text(), saved)
-}
-
-fn from_saved(name: Str, saved: [u8]) -> Profile {
-  loaded = json.decode_saved<Profile>(saved) catch e { fail not_a_profile(name, "{e}") }
-  if damage.find(loaded) is some(found) { fail not_a_profile(name, found.message) }
-  loaded
-}
-
-fn not_a_profile(name: Str, reason: Str) -> Failure {
-  Failure { trouble: :bad_input, message: "{name} isn't a saved profile: {reason}" }
+  saved_profile.decode(saved) catch unsound {
+    message = "{file.text()} isn't a saved profile: {unsound.reason}"
+    fail Failure { trouble: :bad_input, message }
+  }
 }
 
 // Returns the exit code.

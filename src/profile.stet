@@ -10,6 +10,8 @@ import ./program { Program }
 import ./recorder { Recorder }
 import ./schedule { Interval, Schedule }
 
+// Meeting these rules doesn't make a profile sound, so don't read one straight from JSON. Use
+// saved_profile.decode, which makes the other checks too, and whose module lists them all.
 pub data Profile {
   interval: Interval,
   seed: Int,

@@ -1,12 +1,25 @@
-// Finds what no run could have saved, in a profile that already meets its types' rules. Those rules
-// are a part of the saved format, and can't be narrowed without a new version of it.
+// Turns a profile into a file's contents and back. Always read one with `decode`, which is the only
+// way that makes every check of whether it's sound. Those come in two stages.
+//
+// 1. The rules on the saved types, which hold whenever a profile is built or its JSON is read. They
+//    are part of the saved format, so they can't be narrowed without a new version of it.
+//    - call_tree.CallTree: each node has a caller and a name, no two functions share a name, and
+//      the nodes add up to the samples.
+//    - listing.Line and listing.Loop: each has at least one sample.
+//    - profile.Profile: there's at least one cycle, and no more samples than cycles. The own
+//      samples of each function's lines add up to its own. The total of each line and loop is at
+//      least its own samples, and at most its function's total.
+//    - The fields' own types: no count is negative, and the interval and the cycles are in range.
+// 2. The cases of Damage, below, which meet those rules but which no run could have saved. A new
+//    check goes here.
+import json
 import ./assembler { is_name }
 import ./call_tree { CallTree, Node }
 import ./listing { Listing }
 import ./profile { Profile }
 import ./program { FunctionId }
 
-pub table Damage  | message: Str {
+table Damage      | message: Str {
   missed_cycles   | "the interval is 1, but not every cycle was sampled"
   not_from_main   | "an outermost call isn't main"
   repeated_chain  | "a chain of calls is listed twice"
@@ -17,7 +30,17 @@ pub table Damage  | message: Str {
   wrong_loop_sum  | "a loop's lines don't add up to its own samples"
 }
 
-pub fn find(run: Profile) -> Damage? {
+pub data Unsound { reason: Text }
+
+pub fn encode(run: Profile) -> Text { json.encode(run) + "\n" }
+
+pub fn decode(saved: [u8]) -> Profile {
+  run = json.decode_saved<Profile>(saved) catch e { fail Unsound { reason: "{e}" } }
+  if find_damage(run) is some(damage) { fail Unsound { reason: damage.message } }
+  run
+}
+
+fn find_damage(run: Profile) -> Damage? {
   tree = run.tree
   if run.interval == 1 and tree.samples < run.cycles { return :missed_cycles }
   if not tree.names.all(name => is_name(name)) { return :bad_name }
@@ -44,8 +67,11 @@ fn find_in_listing(listing: Listing) -> Damage? {
 // Two nodes can only have the same chain if some caller has one callee twice, or two outermost
 // calls are the same.
 fn repeats_a_chain(tree: CallTree) -> Bool {
-  // The nodes whose caller hasn't been reached yet, and where each function's latest caller was.
-  var waiting = List<Node>(), callers = List.filled(tree.names.size, tree.nodes.size)
+  // The nodes whose caller hasn't been reached yet.
+  var waiting = List<Node>()
+
+  // For each function, the position of the latest node that was found to call it, if any has been.
+  var callers: List<Int?> = List.filled(tree.names.size, none)
   for at, node in reverse tree.nodes {
     while waiting.last() is some(callee) and callee.depth > node.depth {
       if callers[callee.function] == at { return true }

@@ -1,4 +1,30 @@
 import ./end_to_end/fixtures { saved_recursive, unusual }
+import ./generated_programs { Body, SmallInterval, function_names, program_text }
+import ./report
+
+test "no real run's profile is taken for a damaged one" (
+  bodies: [Body; 4],
+  interval: SmallInterval,
+  seed: Int,
+) {
+  program = assembler.assemble(program_text(bodies))
+  expect find_damage(profile.measure(program, each(1, interval), seed, with_lines: true)) is none
+}
+
+type Choice = Int where 0 <= it < 3
+
+test "a chain is found to repeat exactly when a plain list has it twice" (
+  steps: List<(Choice, Choice)>,
+) {
+  var nodes = List<Node>(), chain = List<Int>(), chains = Set<List<Int>>()
+  for (returns, function) in steps {
+    for _ in 0..returns { _ = chain.pop() }
+    nodes.push(Node { function: u32(function), depth: u32(chain.size), own: 0 })
+    chain.push(function)
+    chains.add(chain)
+    expect repeats_a_chain(CallTree(function_names, nodes, 0)) == (chains.size < nodes.size)
+  }
+}
 
 test "a profile of no cycles is refused, even with no samples" {
   empty = `{"interval":1,"seed":5,"answer":0,"cycles":1,`
@@ -46,7 +72,7 @@ test "whichever number in a profile is changed, what opens is possible" {
     if byte != ':' or end == at + 1 { continue }
     for number in List.filled_by(20, i => i - 1) + [100, Int.min_value(), Int.max_value()] {
       changed = "{unusual[..at]}:{number}{unusual[end..]}"
-      expect_possible(from_saved("p", changed) catch _ { continue })
+      expect_possible(decode(changed) catch _ { continue })
     }
   }
 }
@@ -56,7 +82,7 @@ test "whichever bit of a profile is flipped, what opens is possible" {
   for at in 0..unusual.size {
     var saved = copy unusual.bytes
     saved[at] ^= bit
-    expect_possible(from_saved("p", saved) catch _ { continue })
+    expect_possible(decode(saved) catch _ { continue })
   }
 }
 
