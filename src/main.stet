@@ -4,6 +4,7 @@ import io
 import system
 import ./assembler
 import ./comparison { Percent }
+import ./failure { Failure, Trouble }
 import ./profile { Profile }
 import ./report
 import ./saved_profile
@@ -36,14 +37,6 @@ data CompareOptions {
 Command is cli.Cli
 RunOptions is cli.Cli { interval as "-i --interval CYCLES" }
 CompareOptions is cli.Cli { fail_over as "--fail-over PERCENT" }
-
-table Trouble | exit_code: u8 {
-  bad_program | 1
-  bad_input   | 2
-  lost_output | 3
-}
-
-data Failure { trouble: Trouble, message: Text }
 
 fn measure_file(file: cli.File, options: RunOptions) -> Profile {
   claim if succeeds and (options.lines or options.save is not none) { result.listing is not none }
@@ -175,6 +168,12 @@ fn load(file: cli.File) -> Profile {
 }
 
 // Returns the exit code.
+fn print_report(saved: Profile, options: ReportOptions) -> u8 {
+  print(report.single_run(saved, options.tree, options.lines))
+  0
+}
+
+// Returns the exit code.
 fn compare(before: Profile, after: Profile, options: CompareOptions) -> u8 {
   claim if succeeds and options.fail_over is none {
     result == 0 and io.printed() == report.differences(before, after).bytes
@@ -194,7 +193,7 @@ fn compare(before: Profile, after: Profile, options: CompareOptions) -> u8 {
 
   judged = report.judged_differences(before, after, limit)
   print(judged.text)
-  if judged.too_slow.is_empty() { 0 } else { 4 }
+  if judged.too_slow.is_empty() { 0 } else { Trouble.too_slow.exit_code }
 }
 
 fn incomplete_output(cause: io.Error) -> Failure {
@@ -221,12 +220,10 @@ fn complain(failure: Failure) -> u8 {
 // Returns the exit code.
 fn perform(command: Command) -> u8 {
   match command {
-    :run(file, options) => return run(file, options)
-    :report(file, options) => print(report.single_run(load(file), options.tree, options.lines))
-    :compare(before, after, options) => return compare(load(before), load(after), options)
+    :run(file, options) => run(file, options)
+    :report(file, options) => print_report(load(file), options)
+    :compare(before, after, options) => compare(load(before), load(after), options)
   }
-
-  0
 }
 
 fn main() -> u8 {
