@@ -1,4 +1,4 @@
-// The command line, and all of the program's input and output.
+// The command line, and what each command does and prints.
 import cli
 import io
 import system
@@ -7,8 +7,8 @@ import ./comparison { Percent }
 import ./failure { Failure, Trouble }
 import ./profile { Profile }
 import ./report
-import ./saved_profile
 import ./schedule { Interval }
+import ./storage { load, reason_not_to_save, save }
 
 // Samples a program for an invented machine at random moments, and reports where its cycles go.
 type Command =
@@ -41,7 +41,7 @@ CompareOptions is cli.Cli { fail_over as "--fail-over PERCENT" }
 fn measure_file(file: cli.File, options: RunOptions) -> Profile {
   claim if succeeds and (options.lines or options.save is not none) { result.listing is not none }
 
-  text = io.read_text(file.path()) catch e { fail Failure { trouble: :bad_input, message: "{e}" } }
+  text = storage.read_program(file)
   program = assembler.assemble(text) catch mistake {
     line = if mistake.line_number is some(number) { ":{number}" } else { "" }
     fail Failure { trouble: :bad_program, message: "{file.text()}{line}: {mistake.message}" }
@@ -57,12 +57,10 @@ fn measure_file(file: cli.File, options: RunOptions) -> Profile {
 
 // Returns the exit code.
 fn run(file: cli.File, options: RunOptions) -> u8 {
-  // A profile is only saved to a file that was found not to be the program.
-  claim before io.save_or_print(written, _) {
-    any io.is_same_file(program, out) returned is_same {
-      not is_same and identical(program, file.path()) and identical(written, some(out))
-    }
-  }
+  // `save` protects whichever program it's told of. That's the one that was run, and nothing else
+  // here writes a file.
+  claim before save(protected, _, _) { identical(protected, file.path()) }
+  claim never uses files except [files.read, save]
 
   // A save doesn't begin, and so doesn't look at its path, until the run is over.
   claim before save(_, _, _) { measure_file returned _ }
@@ -72,8 +70,6 @@ fn run(file: cli.File, options: RunOptions) -> u8 {
   claim before report.single_run(reported, _, with_lines) {
     not with_lines or reported.listing is not none
   }
-
-  claim never uses files except [files.read, save]
 
   // A run that finishes is never thrown away. Its report is printed, whatever else goes wrong.
   claim after measure_file returned finished {
@@ -104,67 +100,6 @@ fn run(file: cli.File, options: RunOptions) -> u8 {
 
   print(text)
   0
-}
-
-// Says what a save to `out` would destroy just now, or why the system can't tell.
-fn reason_not_to_save(program: Path, out: Path) -> Text? {
-  {
-    if io.is_same_file(program, out) { return "--save would overwrite the program" }
-    if would_replace_output(out) {
-      return "--save would overwrite the file that standard output goes to"
-    }
-  } catch e {
-    return "{e}"
-  }
-
-  none
-}
-
-// A pipe or a device isn't replaced. Nor is standard output's file if it's named by a symbolic
-// link, such as /dev/stdout, since save_or_print then writes to the stream.
-fn would_replace_output(out: Path) -> Bool {
-  io.exists(out) and io.stat_no_follow(out)?.kind == :file and io.is_same_file(out, "/dev/stdout")
-}
-
-fn save(program: Path, out: Path, measured: Profile) {
-  // Paths can change during a run, so a save goes only by what it has found out for itself.
-  claim before io.save_or_print(written, _) {
-    any io.is_same_file(kept, checked) returned is_same {
-      not is_same and identical(kept, program) and identical(written, some(checked))
-    }
-  }
-
-  claim never uses files except [files.read, io.save_or_print]
-
-  claim if fails failure { failure.trouble == :lost_output }
-  claim if succeeds {
-    io.save_or_print never failed and io.write_stdout never failed
-  }
-
-  if reason_not_to_save(program, out) is some(reason) { fail failed_save(reason) }
-
-  {
-    // For these two names, save_or_print would end the tool without a word at a closed pipe.
-    if out.display() is "/dev/stdout" | "/dev/fd/1" {
-      io.write_stdout(saved_profile.encode(measured))
-    } else {
-      io.save_or_print(out, add => add(saved_profile.encode(measured)))
-    }
-  } catch e {
-    fail failed_save("{e}")
-  }
-}
-
-fn failed_save(reason: Str) -> Failure {
-  Failure { trouble: :lost_output, message: "the profile wasn't saved: {reason}" }
-}
-
-fn load(file: cli.File) -> Profile {
-  saved = io.read(file.path()) catch e { fail Failure { trouble: :bad_input, message: "{e}" } }
-  saved_profile.decode(saved) catch unsound {
-    message = "{file.text()} isn't a saved profile: {unsound.reason}"
-    fail Failure { trouble: :bad_input, message }
-  }
 }
 
 // Returns the exit code.
