@@ -20,7 +20,7 @@ pub fn Difference.verdict(self) -> Verdict {
   if @change() > @margin() { :slower } else if @change() < -@margin() { :faster } else { :noise }
 }
 
-spec fn is_within(truth: Int, time: Estimate) -> Bool {
+pub spec fn is_within(truth: Int, time: Estimate) -> Bool {
   time.cycles - time.margin <= truth <= time.cycles + time.margin
 }
 
@@ -45,41 +45,6 @@ pub proof fn noise_could_be_no_change(difference: Difference) {
   prove is_within(lowest, before) and is_within(lowest, after)
 }
 
-pub type Percent = Int where 0 <= it <= 999
-
-// Growth within the margin is never a slowdown, however large a percentage it is. Otherwise one
-// stray sample of a small function would fail a build.
-pub fn Difference.is_too_slow(self, limit: Percent) -> Bool {
-  claim result == @exceeds(limit)
-
-  @verdict() == :slower and 100 * @change() > limit * @before.cycles
-}
-
-// Whether it grew by more than this percentage, and by more than the two margins.
-pub spec fn Difference.exceeds(self, limit: Int) -> Bool {
-  100 * @after.cycles > (100 + limit) * @before.cycles
-    and @after.cycles - @after.margin > @before.cycles + @before.margin
-}
-
-// No build is failed by something that didn't get slower, as long as each run's true time is within
-// its own margin.
-pub proof fn too_slow_is_slower(
-  difference: Difference,
-  limit: Percent,
-  true_before: Int,
-  true_after: Int,
-) {
-  require is_within(true_before, difference.before), is_within(true_after, difference.after)
-  claim if difference.is_too_slow(limit) { true_after > true_before }
-}
-
-// The margin excuses nothing that was counted exactly.
-pub proof fn exact_growth_is_caught(difference: Difference, limit: Percent) {
-  require difference.margin() == 0
-  claim difference.is_too_slow(limit)
-    == (100 * difference.after.cycles > (100 + limit) * difference.before.cycles)
-}
-
 // The machine counts a run's cycles, so these have no error.
 pub fn whole_run(before: Profile, after: Profile) -> Difference {
   claim result.change() == after.cycles - before.cycles and result.margin() == 0
@@ -91,10 +56,12 @@ pub fn whole_run(before: Profile, after: Profile) -> Difference {
   }
 }
 
-pub data Row { name: Text, own: Difference, total: Difference, is_in_both: Bool }
+// Equal changes stay in the order that they were given.
+pub fn largest_first(differences: [(Text, Difference)]) -> List<(Text, Difference)> {
+  differences.sorted_by(((_, each)) => -each.change().abs())
+}
 
-// A function that was added or removed isn't judged, since its time shows in its callers.
-pub fn Row.is_too_slow(self, limit: Percent) -> Bool { @is_in_both and @total.is_too_slow(limit) }
+pub data Row { name: Text, own: Difference, total: Difference, is_in_both: Bool }
 
 spec fn is_estimate_of(time: Estimate, hits: Int, run: Profile) -> Bool {
   0 <= hits <= run.tree.samples and time == estimate(hits, run.tree.samples, run.cycles)

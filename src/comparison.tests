@@ -1,6 +1,4 @@
-import ./assembler { assemble }
-import ./profile { measure }
-import ./schedule { Interval }
+import ./example_runs { profile_of }
 
 test "a difference has to exceed its margin, and a tie is noise" {
   before = Estimate { cycles: 100, margin: 10 }
@@ -14,13 +12,6 @@ test "a difference has to exceed its margin, and a tie is noise" {
   ] {
     expect Difference { before, after: Estimate { cycles, margin: 5 } }.verdict() == verdict
   }
-}
-
-// Profiles a program whose main calls each of these functions, which works for that many cycles.
-fn profile_of(work: [(Str, Int)], interval: Interval, seed: Int) -> Profile {
-  calls = work.map(((name, _)) => "call {name}\n").join("")
-  bodies = work.map(((name, cycles)) => "fn {name}\nwork {cycles}\nret\n").join("")
-  measure(assemble("fn main\n{calls}ret\n{bodies}"), interval, seed)
 }
 
 // Lists each function's verdicts, for its own time and its total.
@@ -70,65 +61,4 @@ test "swapping two phases is marked at most 1 time in 100, even with the same se
   })
 
   expect marked <= 10
-}
-
-fn exactly(before: Int, after: Int) -> Difference {
-  Difference {
-    before: Estimate { cycles: before, margin: 0 },
-    after: Estimate { cycles: after, margin: 0 },
-  }
-}
-
-test "growth of exactly the percentage passes, and one more cycle doesn't" {
-  for (before, limit, most) in [
-    (20_000, 10, 22_000),
-    (19, 10, 20),
-    (100, 0, 100),
-    (100, 999, 1099),
-    (0, 999, 0),
-    (500_000_000_000_000, 99, 995_000_000_000_000),
-  ] {
-    expect not exactly(before, most).is_too_slow(limit)
-    expect exactly(before, most + 1).is_too_slow(limit)
-  }
-}
-
-test "the longest runs can be judged, and a gain is never too slow" {
-  (longest, limit) = (1_000_000_000_000_000, each(0, 999))
-  expect exactly(1, longest).is_too_slow(limit)
-  expect not exactly(longest, 1).is_too_slow(limit)
-  expect not exactly(longest - 1, longest).is_too_slow(999)
-}
-
-test "growth has to exceed its margin too, which isn't taken off it" {
-  before = Estimate { cycles: each(0, 100), margin: 30 }
-  for (growth, is_too_slow) in [(49, false), (50, false), (51, true)] {
-    after = Estimate { cycles: before.cycles + growth, margin: 20 }
-    expect Difference { before, after }.is_too_slow(10) == is_too_slow
-  }
-}
-
-fn too_slow(before: Profile, after: Profile, limit: Percent) -> List<Text> {
-  functions(before, after).filter(row => row.is_too_slow(limit)).map(row => row.name).sorted()
-}
-
-test "an added function is judged only through its callers" {
-  before = profile_of([("gone", 8), ("kept", 8)], 1, 1)
-  after = profile_of([("added", 800), ("kept", 8)], 1, 1)
-  expect too_slow(before, after, 0) == ["main"] and too_slow(after, before, 0).is_empty()
-}
-
-test "a function that was there but never ran is judged" {
-  before = measure(assemble("fn main\nwork 99\nret\nfn retry\nret"), 1, 1)
-  after = measure(assemble("fn main\nwork 99\ncall retry\nret\nfn retry\nret"), 1, 1)
-  expect too_slow(before, after, 999) == ["retry"]
-}
-
-test "noise doesn't make an unchanged program too slow, even at 0%" {
-  work = [("a", 70_000), ("b", 25_000), ("c", 4000), ("d", 900), ("e", 50)]
-  interval = each(100, 3000, 1_000_000)
-  for seed in 0..30 {
-    (one, other) = (profile_of(work, 100, seed), profile_of(work, interval, 1000 + seed))
-    expect too_slow(one, other, 0).is_empty() and too_slow(other, one, 0).is_empty()
-  }
 }

@@ -3,7 +3,7 @@ import cli
 import io
 import system
 import ./assembler
-import ./comparison { Percent }
+import ./fail_over { Percent }
 import ./failure { Failure, Trouble }
 import ./profile { Profile }
 import ./report
@@ -116,7 +116,7 @@ fn compare(before: Profile, after: Profile, options: CompareOptions) -> u8 {
 
   // The exit code goes by the very comparison that was printed.
   claim if succeeds and options.fail_over is some(percent) {
-    expected = report.judged_differences(before, after, percent)
+    expected = fail_over.judge(before, after, percent)
     io.printed() == expected.text.bytes
       and result == if expected.too_slow.is_empty() { 0 } else { 4 }
   }
@@ -126,7 +126,7 @@ fn compare(before: Profile, after: Profile, options: CompareOptions) -> u8 {
     return 0
   }
 
-  judged = report.judged_differences(before, after, limit)
+  judged = fail_over.judge(before, after, limit)
   print(judged.text)
   if judged.too_slow.is_empty() { 0 } else { Trouble.too_slow.exit_code }
 }

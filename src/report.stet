@@ -1,6 +1,6 @@
 // Lays out what was measured as text.
 import unicode { Align }
-import ./comparison { Difference, Percent, Row }
+import ./comparison { Difference, Row, largest_first }
 import ./listing { Listing }
 import ./profile { Profile }
 
@@ -161,11 +161,6 @@ fn difference_cells(name: Str, difference: Difference) -> List<Text> {
   cells
 }
 
-// Equal changes stay in the order that they were given.
-fn largest_first(differences: [(Text, Difference)]) -> List<(Text, Difference)> {
-  differences.sorted_by(((_, each)) => -each.change().abs())
-}
-
 fn difference_table(title: Str, differences: [(Text, Difference)]) -> Text {
   // Headings alone would read as if nothing had changed.
   proved require not differences.is_empty()
@@ -182,7 +177,7 @@ pub fn differences(before: Profile, after: Profile) -> Text {
   comparison_text(before, after, comparison.functions(before, after))
 }
 
-fn comparison_text(before: Profile, after: Profile, rows: [Row]) -> Text {
+pub fn comparison_text(before: Profile, after: Profile, rows: [Row]) -> Text {
   var text = "before: {summary(before)}\nafter:  {summary(after)}\n"
   if before.answer != after.answer { text.add("The two runs gave different answers.\n") }
   text.add("\n{difference_table("cycles", [("whole run", comparison.whole_run(before, after))])}")
@@ -196,49 +191,4 @@ fn comparison_text(before: Profile, after: Profile, rows: [Row]) -> Text {
   text.add("\n{difference_table("own cycles", rows.map(row => (row.name, row.own)))}")
   text.add("\n{difference_table("total cycles", rows.map(row => (row.name, row.total)))}")
   text
-}
-
-// Whether these name all that's too slow, and nothing else.
-spec fn are_too_slow(names: [Text], whole_run: Difference, rows: [Row], limit: Int) -> Bool {
-  every name: Text {
-    names.has(name)
-      == ((name == "whole run" and whole_run.exceeds(limit)) or any row in rows {
-        row.name == name and row.is_in_both and row.total.exceeds(limit)
-      })
-  }
-}
-
-// A comparison, and the names that its last line gives as too slow.
-pub data Judged { text: Text, too_slow: List<Text> }
-
-pub fn judged_differences(before: Profile, after: Profile, limit: Percent) -> Judged {
-  // Everything above the empty line and the last is the plain comparison.
-  claim result.text == "{differences(before, after)}\n{last_line(result.too_slow, limit)}"
-  claim are_too_slow(
-    result.too_slow,
-    comparison.whole_run(before, after),
-    comparison.functions(before, after),
-    limit,
-  )
-
-  rows = comparison.functions(before, after)
-  too_slow = too_slow_names(comparison.whole_run(before, after), rows, limit)
-  Judged { text: "{comparison_text(before, after, rows)}\n{last_line(too_slow, limit)}", too_slow }
-}
-
-// The whole run comes first, and then the functions in the order of the table of total cycles.
-fn too_slow_names(whole_run: Difference, rows: [Row], limit: Percent) -> List<Text> {
-  claim are_too_slow(result, whole_run, rows, limit)
-
-  totals = rows.filter(row => row.is_too_slow(limit)).map(row => (row.name, row.total))
-  var names = largest_first(totals).map(((name, _)) => name)
-  if whole_run.is_too_slow(limit) { names.insert(0, "whole run") }
-  names
-}
-
-fn last_line(too_slow: [Text], limit: Percent) -> Text {
-  claim result.starts_with("Slower by ") == not too_slow.is_empty()
-
-  if too_slow.is_empty() { return "No slowdown of more than {limit}% was found.\n" }
-  "Slower by more than {limit}%: {too_slow.join(", ")}.\n"
 }

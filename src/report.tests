@@ -1,9 +1,5 @@
-import ./call_tree { CallTree, Node }
 import ./estimate { Estimate }
-
-fn number_in(cell: Str) -> Int {
-  cell.replace(",", "").trim_prefix("±").to_int() else panic("'{cell}' isn't a number")
-}
+import ./example_runs { FewSamples, labels, number_in, run_of }
 
 type SmallCycles = Int where 0 <= it <= 1500
 
@@ -16,13 +12,6 @@ test "a printed mark follows from the numbers that are printed beside it" (
   (change, margin) = (number_in(cells[3]), number_in(cells[4]))
   expect change == number_in(cells[2]) - number_in(cells[1]) and margin == numbers[1] + numbers[3]
   expect cells.has("SLOWER") == (change > margin) and cells.has("faster") == (-change > margin)
-}
-
-// Makes a run of a million cycles from each node's function, depth and own samples.
-fn run_of(rows: [(u32, u32, Size)]) -> Profile {
-  nodes = rows.map(((function, depth, own)) => Node { function, depth, own })
-  tree = CallTree(["main", "a", "b", "c", "d"], nodes, nodes.sum(node => node.own))
-  Profile { interval: 1000, seed: 1, answer: 0, cycles: 1_000_000, tree }
 }
 
 // estimate.tests works out the margins for 0, 500 and 1,000 of 1,000 samples by hand.
@@ -45,12 +34,6 @@ test "in a sampled run every figure has its margin, even for functions that were
         a        50.0%  500,000  ±47,699      500   50.0%    500,000  ±47,699      500
 
       """
-}
-
-// The first word of each row below a table's headings.
-fn labels(text: Str) -> List<Text> {
-  rows = text.cut_text("\n\n").0.lines()
-  rows[1..].map(row => "{row.words().first() else ""}")
 }
 
 test "a function with a single sample is listed, and equal own times go by their totals" {
@@ -99,8 +82,6 @@ test "a run with a single sample has a table" {
   expect labels(text.cut_text("\n\n").1 else "") == ["main"]
 }
 
-type FewSamples = Int where 0 <= it <= 2
-
 test "every table has a row, and a comparison has its tables if there's any sample" (
   own: [FewSamples; 4],
 ) {
@@ -132,53 +113,4 @@ test "changes are listed by size, whichever their direction" {
   })
 
   expect labels(difference_table("cycles", rows)) == ["up", "down", "middle", "small"]
-}
-
-// The last line for --fail-over, as someone would work it out from the printed tables.
-fn last_line_by_hand(printed: Str, judged: [Text], limit: Int) -> Text {
-  var names = List<Text>()
-  for paragraph in printed.split_text("\n\n") {
-    if not paragraph.starts_with("cycles ") and not paragraph.starts_with("total ") { continue }
-    for line in paragraph.lines() {
-      [name, before, after, _, _, "SLOWER"] =
-        line.replace("whole run", "*").words().list() else continue
-      if 100 * number_in(after) <= (100 + limit) * number_in(before) { continue }
-      if name == "*" { names.push("whole run") } else if judged.has(name) { names.push(name) }
-    }
-  }
-
-  if names.is_empty() { return "No slowdown of more than {limit}% was found.\n" }
-  "Slower by more than {limit}%: {names.join(", ")}.\n"
-}
-
-// main calls the second and the third function, and the third calls the fourth. The counts are
-// coarse so that changes often tie, and with an interval of 1 there are no margins.
-fn coarse_run(names: List<Text>, own: [FewSamples], interval: Int) -> Profile {
-  depths: [u32; 4] = [0, 1, 1, 2]
-  nodes = List.filled_by(4, i => Node { function: u32(i), depth: depths[i], own: 10 * own[i] })
-  tree = CallTree(names, nodes, 10 * own.sum())
-  Profile { interval, seed: 1, answer: 0, cycles: max(interval * tree.samples, 1), tree }
-}
-
-test "--fail-over only adds a line, which follows from the tables above it" (own: [FewSamples; 8]) {
-  before = coarse_run(["main", "a", "b", "c"], own[..4], each(1, 100))
-  after = coarse_run(["main", "c", each("b", "added"), "a"], own[4..], each(1, 100))
-  in_both = before.tree.names.filter(name => after.tree.names.has(name))
-  plain = differences(before, after)
-  for limit in [0, 50, 100, 999] {
-    judged = judged_differences(before, after, limit)
-    expected = last_line_by_hand(plain, in_both, limit)
-    expect judged.text == "{plain}\n{expected}"
-    expect judged.too_slow.is_empty() == expected.starts_with("No slowdown")
-  }
-}
-
-// a seems to take three times as long, and b to have grown from 0, but both are a few samples.
-test "--fail-over doesn't name growth that's within its margin" {
-  before = run_of([(0, 0, 998), (1, 1, 2)])
-  after = run_of([(0, 0, 993), (1, 1, 6), (2, 1, 1)])
-  judged = judged_differences(before, after, 10)
-  expect judged.text.contains(" +4,000 ") and not judged.text.contains("SLOWER")
-  expect judged.text.ends_with("\n\nNo slowdown of more than 10% was found.\n")
-  expect judged.too_slow.is_empty()
 }
