@@ -1,7 +1,7 @@
 // Chooses what fails a build under --fail-over, and adds the line that names it to a comparison.
 import ./comparison { Difference, Row, is_within, largest_first }
+import ./comparison_report { text_from_rows, text_of }
 import ./profile { Profile }
-import ./report
 
 pub type Percent = Int where 0 <= it <= 999
 
@@ -69,7 +69,7 @@ pub data Judged { text: Text, too_slow: List<Text> }
 
 pub fn judge(before: Profile, after: Profile, limit: Percent) -> Judged {
   // Everything above the empty line and the last is the plain comparison.
-  claim result.text == "{report.differences(before, after)}\n{last_line(result.too_slow, limit)}"
+  claim result.text == "{text_of(before, after)}\n{last_line(result.too_slow, limit)}"
   claim are_too_slow(
     result.too_slow,
     comparison.whole_run(before, after),
@@ -79,10 +79,7 @@ pub fn judge(before: Profile, after: Profile, limit: Percent) -> Judged {
 
   rows = comparison.functions(before, after)
   too_slow = too_slow_names(comparison.whole_run(before, after), rows, limit)
-  Judged {
-    text: "{report.comparison_text(before, after, rows)}\n{last_line(too_slow, limit)}",
-    too_slow,
-  }
+  Judged { text: "{text_from_rows(before, after, rows)}\n{last_line(too_slow, limit)}", too_slow }
 }
 
 fn last_line(too_slow: [Text], limit: Percent) -> Text {

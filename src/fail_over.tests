@@ -96,7 +96,7 @@ test "--fail-over only adds a line, which follows from the tables above it" (own
   before = coarse_run(["main", "a", "b", "c"], own[..4], each(1, 100))
   after = coarse_run(["main", "c", each("b", "added"), "a"], own[4..], each(1, 100))
   in_both = before.tree.names.filter(name => after.tree.names.has(name))
-  plain = report.differences(before, after)
+  plain = text_of(before, after)
   for limit in [0, 50, 100, 999] {
     judged = judge(before, after, limit)
     expected = last_line_by_hand(plain, in_both, limit)

@@ -3,6 +3,7 @@ import cli
 import io
 import system
 import ./assembler
+import ./comparison_report
 import ./fail_over { Percent }
 import ./failure { Failure, Trouble }
 import ./profile { Profile }
@@ -111,7 +112,7 @@ fn print_report(saved: Profile, options: ReportOptions) -> u8 {
 // Returns the exit code.
 fn compare(before: Profile, after: Profile, options: CompareOptions) -> u8 {
   claim if succeeds and options.fail_over is none {
-    result == 0 and io.printed() == report.differences(before, after).bytes
+    result == 0 and io.printed() == comparison_report.text_of(before, after).bytes
   }
 
   // The exit code goes by the very comparison that was printed.
@@ -122,7 +123,7 @@ fn compare(before: Profile, after: Profile, options: CompareOptions) -> u8 {
   }
 
   limit = options.fail_over else {
-    print(report.differences(before, after))
+    print(comparison_report.text_of(before, after))
     return 0
   }
 

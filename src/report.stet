@@ -1,21 +1,7 @@
-// Lays out what was measured as text.
-import unicode { Align }
-import ./comparison { Difference, Row, largest_first }
+// Lays out the report on one run as text.
+import ./formatting { format_table, summary }
 import ./listing { Listing }
 import ./profile { Profile }
-
-// Says what was run, and how to take the same samples again.
-fn summary(run: Profile) -> Text {
-  "{run.cycles.with_noun("cycle", "cycles")}, {run.tree.samples.with_noun("sample", "samples")}"
-    + ", answer {run.answer} (--interval {run.interval} --seed {run.seed})"
-}
-
-// The first row has the headings. Those after the first are of numbers, which are aligned right.
-fn format_table(rows: [List<Text>]) -> Text {
-  columns = rows[0].size
-  alignments = List.filled_by(columns, i => if i == 0 { Align.left } else { Align.right })
-  unicode.format_table(rows, alignments)
-}
 
 fn percent(part: Int, whole: Int) -> Text { "{(100.0 * F64(part) / F64(whole)).to_fixed(1)}%" }
 
@@ -130,65 +116,4 @@ fn loop_table(run: Profile, listing: Listing) -> Text {
   }
 
   format_table(rows)
-}
-
-fn difference_cells(name: Str, difference: Difference) -> List<Text> {
-  spec change = difference.after.cycles - difference.before.cycles
-  spec margin = difference.before.margin + difference.after.margin
-
-  // The mark follows from the change and the margin that the row states.
-  claim result.size >= 5 and result[0] == name
-  claim result[3] == "{if change > 0 { "+" } else { "" }}{change.with_commas()}"
-  claim result[4] == "±{margin.with_commas()}"
-  claim (result[5..] == ["SLOWER"]) == (change > margin)
-  claim (result[5..] == ["faster"]) == (-change > margin)
-  claim (result.size == 5) == (change.abs() <= margin)
-
-  sign = if difference.change() > 0 { "+" } else { "" }
-  var cells: List<Text> = [
-    name,
-    difference.before.cycles.with_commas(),
-    difference.after.cycles.with_commas(),
-    "{sign}{difference.change().with_commas()}",
-    "±{difference.margin().with_commas()}",
-  ]
-  match difference.verdict() {
-    :slower => cells.push("SLOWER")
-    :faster => cells.push("faster")
-    :noise => {}
-  }
-
-  cells
-}
-
-fn difference_table(title: Str, differences: [(Text, Difference)]) -> Text {
-  // Headings alone would read as if nothing had changed.
-  proved require not differences.is_empty()
-
-  var rows: List<List<Text>> = [[title, "before", "after", "change", "margin"]]
-  for (name, difference) in largest_first(differences) {
-    rows.push(difference_cells(name, difference))
-  }
-
-  format_table(rows)
-}
-
-pub fn differences(before: Profile, after: Profile) -> Text {
-  comparison_text(before, after, comparison.functions(before, after))
-}
-
-pub fn comparison_text(before: Profile, after: Profile, rows: [Row]) -> Text {
-  var text = "before: {summary(before)}\nafter:  {summary(after)}\n"
-  if before.answer != after.answer { text.add("The two runs gave different answers.\n") }
-  text.add("\n{difference_table("cycles", [("whole run", comparison.whole_run(before, after))])}")
-
-  if rows.is_empty() {
-    text.add("\nNeither run has a sample, so no functions can be compared. ")
-    text.add("Try a smaller --interval.\n")
-    return text
-  }
-
-  text.add("\n{difference_table("own cycles", rows.map(row => (row.name, row.own)))}")
-  text.add("\n{difference_table("total cycles", rows.map(row => (row.name, row.total)))}")
-  text
 }
