@@ -256,8 +256,6 @@ inline fn LineCounter.credit(edit self, address: Int, samples: Int) {
     sum_between(@totals, each.first, each.last)
       == sum_between(old @totals, each.first, each.last)
         + if has_span(each, address, address) { samples } else { 0 }
-  } by {
-    sum_after_adding(old @totals, @totals, address, samples, each.first, each.last)
   }
 
   // That has added to every loop around it. Only in a recursion can one have a call in progress.

@@ -57,7 +57,6 @@ pub fn reach_of(loops: [Loop], code_size: Size) -> List<Size> {
   var reach = List<Size>(), furthest: Size = 0, started = 0
   for address in 0..code_size {
     invariant every each in loops[..started] { each.last < furthest }
-    invariant every each in loops { address <= each.first or each.last < furthest }
 
     while started < loops.size and loops[started].first <= address {
       furthest = max(furthest, loops[started].last + 1)

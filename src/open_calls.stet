@@ -47,7 +47,6 @@ fn find_nests(loops: [Loop], code_size: Size) -> List<u32> {
   reach = loop_sums.reach_of(loops, code_size)
   var nests = List<u32>()
   for address in 0..code_size {
-    invariant nests.size == address
     invariant every each in loops {
       every inside in each.first..min(each.last + 1, address) { nests[inside] == nests[each.first] }
     }
